@@ -70,3 +70,11 @@ pub fn DecimalMark.write(self, plain: Str) -> Text {
 pub fn write_amount(amount: Int, unit: Unit, mark: DecimalMark) -> Text {
   mark.write(decimal.text(amount, unit.places).without_trailing_zeros())
 }
+
+pub fn hectares(area: Int, mark: DecimalMark) -> Text { "{write_amount(area, :hectares, mark)} ha" }
+
+// As in "7, 8 and 9".
+pub fn listed(items: [Text]) -> Text {
+  if items.size < 2 { return items.join("") }
+  "{items[..items.size - 1].join(", ")} and {items[items.size - 1]}"
+}

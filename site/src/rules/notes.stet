@@ -1,0 +1,149 @@
+// Reads the dated notes that say which hectares went where.
+import text_search
+import time { Date }
+import ./figures { DecimalMark, hectares, listed }
+import ./reading { Problem }
+import ./succession { Area }
+import ./words { Words }
+
+pub data Piece { number: Text, area: Area }
+pub data Renaming { from: Text, to: Text }
+
+pub type Change =
+  | survey(Piece)
+  | split(number: Text, pieces: List<Piece>)
+  | merge(numbers: List<Text>, into: Text, area: Area?)
+  | renumber(List<Renaming>)
+  | move(area: Area, from: Text, to: Text)
+  | add(area: Area, to: Text)
+  | retire(number: Text, area: Area?)
+
+pub data Note { line: Int, day: Date, change: Change, remark: Text = "" }
+
+pub data Notebook { notes: List<Note> = [], problems: List<Problem> = [] }
+
+pub fn read(text: Str, mark: DecimalMark) -> Notebook {
+  var notebook = Notebook {}
+  for line in reading.lines_of(text) {
+    note = read_note(line, mark) catch unreadable {
+      notebook.problems.push(Problem { line: line.number, message: unreadable.message })
+      continue
+    }
+
+    notebook.notes.push(note)
+  }
+
+  notebook
+}
+
+fn read_note(line: reading.Line, mark: DecimalMark) -> Note {
+  var words = Words(line.text, mark)
+  day = reading.date(words.next())
+  change = read_change(edit words)
+  if not words.is_done() {
+    fail reading.expected("the note's end, or # and a remark", words.next())
+  }
+
+  Note { line: line.number, day, change, remark: line.remark }
+}
+
+const into: [Str] = ["into", "as", "to", "em", "como", "para", "no"]
+const to: [Str] = ["to", "into", "para", "ao", "a"]
+const from: [Str] = ["from", "of", "de", "do"]
+const at: [Str] = ["at", "as", "is", "with", "com"]
+
+fn read_change(edit words: Words) -> Change {
+  verb = words.next()
+  match text_search.fold(verb) {
+    "survey" | "medir" => :survey(read_piece(edit words))
+    "split" | "dividir" => read_split(edit words)
+    "merge" | "unir" => read_merge(edit words)
+    "renumber" | "renumerar" => read_renumbering(edit words)
+    "move" | "passar" => read_move(edit words)
+    "add" | "acrescentar" => read_addition(edit words)
+    "retire" | "retirar" => read_retirement(edit words)
+    else => fail reading.expected("survey, split, merge, renumber, move, add or retire", verb)
+  }
+}
+
+// 12 at 48.5 ha
+fn read_piece(edit words: Words) -> Piece {
+  number = words.number()
+  words.accept(at)
+  Piece { number, area: words.area() }
+}
+
+// 12 into 12A 30 ha, 12B 18.5 ha
+fn read_split(edit words: Words) -> Change {
+  number = words.number()
+  words.insist_on(into)
+  var pieces: List<Piece> = [read_piece(edit words), read_piece(edit words)]
+  while not words.is_done() { pieces.push(read_piece(edit words)) }
+  :split(number, pieces)
+}
+
+// 7, 8 into 7 at 61 ha
+fn read_merge(edit words: Words) -> Change {
+  var numbers: List<Text> = [words.number()]
+  while not words.accept(into) {
+    if words.is_done() { words.insist_on(into) }
+    numbers.push(words.number())
+  }
+
+  if numbers.size < 2 {
+    fail reading.expected("two or more fields to merge", numbers[0])
+  }
+
+  merged = words.number()
+  has_area = words.accept(at) or words.is_at_area()
+  :merge(numbers, merged, if has_area { words.area() } else { none })
+}
+
+// 3 as 4, 4 as 3
+fn read_renumbering(edit words: Words) -> Change {
+  var renamings = List<Renaming>()
+  loop {
+    earlier = words.number()
+    words.insist_on(into)
+    renamings.push(Renaming { from: earlier, to: words.number() })
+    if words.is_done() { return :renumber(renamings) }
+  }
+}
+
+// 4 ha from 9 to 10
+fn read_move(edit words: Words) -> Change {
+  area = words.area()
+  words.insist_on(from)
+  giver = words.number()
+  words.insist_on(to)
+  :move(area, giver, words.number())
+}
+
+// 2 ha to 5
+fn read_addition(edit words: Words) -> Change {
+  area = words.area()
+  words.insist_on(to)
+  :add(area, words.number())
+}
+
+// Either "5" or "3 ha from 5".
+fn read_retirement(edit words: Words) -> Change {
+  if not words.is_at_area() { return :retire(words.number(), none) }
+  area = words.area()
+  words.insist_on(from)
+  :retire(words.number(), area)
+}
+
+// Says what a note did, in the past tense.
+pub fn Change.describe(self, mark: DecimalMark) -> Text {
+  match self {
+    :survey(piece) => "{piece.number} surveyed at {hectares(piece.area, mark)}"
+    :split(number, pieces) => "{number} split into {listed(pieces.map(it => it.number))}"
+    :merge(numbers, merged, _) => "{listed(numbers)} merged into {merged}"
+    :renumber(renamings) => listed(renamings.map(it => "{it.from} renumbered {it.to}"))
+    :move(area, giver, taker) => "{hectares(area, mark)} moved from {giver} to {taker}"
+    :add(area, taker) => "{hectares(area, mark)} of new ground added to {taker}"
+    :retire(number, some(area)) => "{hectares(area, mark)} of {number} retired"
+    :retire(number, none) => "{number} retired"
+  }
+}

@@ -1,0 +1,69 @@
+import ./helpers { date }
+
+fn change_in(text: Str, mark: DecimalMark = :point) -> Change? {
+  read("2020-01-01 {text}", mark).notes.first().map(note => note.change)
+}
+
+fn problem_in(text: Str) -> Text {
+  read(text, :point).problems.map(problem => problem.message).join(" ")
+}
+
+fn piece(number: Str, area: Area) -> Piece { Piece { number, area } }
+
+test "each kind of note is read" {
+  expect change_in("survey 12 at 48.5 ha") == some(:survey(piece("12", 485_000)))
+  expect change_in("split 12 into 12a 30 ha, 12B 18.5 ha")
+    == some(:split("12", [piece("12A", 300_000), piece("12B", 185_000)]))
+  expect change_in("merge 7, 8 and 9 into 7") == some(:merge(["7", "8", "9"], "7", none))
+  expect change_in("merge 7 + 8 into 1 at 2 ha") == some(:merge(["7", "8"], "1", 20_000))
+  expect change_in("renumber 3 as 4, 4 as 3")
+    == some(:renumber([Renaming { from: "3", to: "4" }, Renaming { from: "4", to: "3" }]))
+  expect change_in("move 4 ha from 9 to 10") == some(:move(40_000, "9", "10"))
+  expect change_in("add 2ha to field 5") == some(:add(20_000, "5"))
+  expect change_in("Retire 5") == some(:retire("5", none))
+  expect change_in("retire 3 hectares of 5") == some(:retire("5", 30_000))
+}
+
+test "notes can be in Portuguese, with decimal commas" {
+  expect change_in("medir talhão 12 com 48,5 ha", mark: :comma) == change_in("survey 12 48.5 ha")
+  expect change_in("dividir 12 em 1 (30,5 ha),2 (18 ha)", mark: :comma)
+    == change_in("split 12 into 1 30.5ha,2 18ha")
+  expect change_in("unir talhões 7,8 e 9 em 7", mark: :comma) == change_in("merge 7 8 9 into 7")
+  expect change_in("passar 4 ha do 9 para 10") == change_in("move 4 ha from 9 to 10")
+}
+
+test "a note keeps its line, its day and its remark" {
+  notebook = read("# Old book\n\n10/03/2018: retire 5  # reservoir\n", :point)
+  expect notebook.problems == []
+  expect notebook.notes
+    == [Note { line: 3, day: date("2018-03-10"), change: :retire("5", none), remark: "reservoir" }]
+}
+
+test "a note that can't be read says what was expected" {
+  expect problem_in("retire 5")
+    == "Expected a date such as 2021-08-31 or 31/08/2021, but found “retire”."
+  expect problem_in("2020-01-01 move 4 ha to 10 from 9") == "Expected “from”, but found “to”."
+  expect problem_in("2020-01-01 merge 7, 8") == "Expected “into”, but it's missing."
+  expect problem_in("2020-01-01 survey 1 at 0 ha")
+    == "Expected an area of more than 0 ha, but found “0”."
+  expect problem_in("2020-01-01 survey 1 at 40 acres")
+    == "Expected an area such as 30 ha, but found “40”."
+  expect problem_in("2020-01-01 retire 5 and 6")
+    == "Expected the note's end, or # and a remark, but found “6”."
+}
+
+test "a split needs two pieces, and a merger two fields" {
+  expect change_in("split 1 into 2 5 ha") is none
+  expect change_in("merge 1 into 2") is none
+}
+
+test "every line is either a note or a problem" (text: Text) {
+  notebook = read("2020-01-01 split 1 into {text}", :point)
+  lines = reading.lines_of("2020-01-01 split 1 into {text}")
+  expect notebook.notes.size + notebook.problems.size == lines.size
+}
+
+test "a change is described in the past tense" {
+  expect change_in("merge 7, 8, 9 into 7")?.describe(:point) == "7, 8 and 9 merged into 7"
+  expect change_in("move 4.5 ha from 9 to 10")?.describe(:comma) == "4,5 ha moved from 9 to 10"
+}

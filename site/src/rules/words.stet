@@ -1,0 +1,64 @@
+// Takes a note apart, a word at a time. Words may be in English or in Portuguese.
+import text_search
+import ./figures { DecimalMark }
+import ./reading
+import ./succession { Area }
+
+const spacing = ascii_set(" \t():;+")
+const filler: List<Text> = ["and", "field", "fields", "e", "talhao", "talhoes"]
+const hectares: List<Text> = ["ha", "hectare", "hectares"]
+
+pub type Words { rest: Deque<Text>, mark: DecimalMark }
+
+pub fn Words.new(line: Str, mark: DecimalMark) -> Words {
+  var rest = Deque<Text>()
+  for piece in line.replace("\u{a0}", " ").replace("ha,", "ha ").split_in(spacing) {
+    word = piece.trim_chars(ascii_set(","))
+    if word.is_empty() or filler.has(text_search.fold(word)) { continue }
+    if word.strip_suffix("ha") is some(figure) and figure.bytes.last() is some('0'..='9') {
+      rest.push_back(figure)
+      rest.push_back("ha")
+    } else {
+      rest.push_back(word)
+    }
+  }
+
+  Words { rest, mark }
+}
+
+pub fn Words.is_done(self) -> Bool { @rest.is_empty() }
+
+// Returns an empty word at the end of the line.
+pub fn Words.next(edit self) -> Text { @rest.pop_front() else "" }
+
+// Takes the next word if it's one of these.
+pub fn Words.accept(edit self, choices: [Str]) -> ignorable Bool {
+  word = @rest.get(0) else return false
+  if not choices.has(text_search.fold(word)) { return false }
+  _ = @next()
+  true
+}
+
+pub fn Words.insist_on(edit self, choices: [Str]) {
+  if not @accept(choices) { fail reading.expected("“{choices[0]}”", @next()) }
+}
+
+pub fn Words.is_at_area(self) -> Bool {
+  @rest.get(1) is some(unit) and hectares.has(unit.lower_ascii())
+}
+
+pub fn Words.area(edit self) -> Area {
+  if not @is_at_area() { fail reading.expected("an area such as 30 ha", @next()) }
+  figure = @next()
+  _ = @next()
+  amount = reading.amount(figure, :hectares, @mark)
+  Area.of(amount) else fail reading.expected("an area of more than 0 ha", figure)
+}
+
+// Only here is it known that "7,8" is two fields, and not an area with a decimal comma.
+pub fn Words.number(edit self) -> Text {
+  word = @next()
+  (first, others) = word.cut(',')
+  if others is some(more) { @rest.push_front(more) }
+  reading.number(first)
+}
