@@ -11,6 +11,7 @@ pub data Renaming { from: Text, to: Text }
 
 pub type Change =
   | survey(Piece)
+  | resurvey(Piece)
   | split(number: Text, pieces: List<Piece>)
   | merge(numbers: List<Text>, into: Text, area: Area?)
   | renumber(List<Renaming>)
@@ -56,13 +57,15 @@ fn read_change(edit words: Words) -> Change {
   verb = words.next()
   match text_search.fold(verb) {
     "survey" | "medir" => :survey(read_piece(edit words))
+    "resurvey" | "remedir" => :resurvey(read_piece(edit words))
     "split" | "dividir" => read_split(edit words)
     "merge" | "unir" => read_merge(edit words)
     "renumber" | "renumerar" => read_renumbering(edit words)
     "move" | "passar" => read_move(edit words)
     "add" | "acrescentar" => read_addition(edit words)
     "retire" | "retirar" => read_retirement(edit words)
-    else => fail reading.expected("survey, split, merge, renumber, move, add or retire", verb)
+    else =>
+      fail reading.expected("survey, resurvey, split, merge, renumber, move, add or retire", verb)
   }
 }
 
@@ -138,6 +141,7 @@ fn read_retirement(edit words: Words) -> Change {
 pub fn Change.describe(self, mark: DecimalMark) -> Text {
   match self {
     :survey(piece) => "{piece.number} surveyed at {hectares(piece.area, mark)}"
+    :resurvey(piece) => "{piece.number} resurveyed at {hectares(piece.area, mark)}"
     :split(number, pieces) => "{number} split into {listed(pieces.map(it => it.number))}"
     :merge(numbers, merged, _) => "{listed(numbers)} merged into {merged}"
     :renumber(renamings) => listed(renamings.map(it => "{it.from} renumbered {it.to}"))

@@ -12,6 +12,7 @@ fn piece(number: Str, area: Area) -> Piece { Piece { number, area } }
 
 test "each kind of note is read" {
   expect change_in("survey 12 at 48.5 ha") == some(:survey(piece("12", 485_000)))
+  expect change_in("resurvey 12 at 48 ha") == some(:resurvey(piece("12", 480_000)))
   expect change_in("split 12 into 12a 30 ha, 12B 18.5 ha")
     == some(:split("12", [piece("12A", 300_000), piece("12B", 185_000)]))
   expect change_in("merge 7, 8 and 9 into 7") == some(:merge(["7", "8", "9"], "7", none))

@@ -1,0 +1,100 @@
+// Works out what one note does to the ground, and checks its areas.
+import time { Date }
+import ./notes { Change, Piece }
+import ./succession { Area, Succession }
+
+// How far a note's hectares may be from those on record, as a percentage. Surveys rarely agree.
+pub type Tolerance = Int where 0 <= it <= 100
+
+pub type Refusal =
+  | no_such_field(Text)
+  | number_in_use(Text)
+  | named_twice(Text)
+  | areas_disagree(on_record: Int, in_note: Int)
+  | too_small(number: Text, has: Area, asked: Area)
+
+pub data Source { plot: Size, area: Area }
+
+// A plot to draw, and the ground that it's made of. It's retired land if it has no number.
+pub data Outline { number: Text?, area: Area, sources: List<Source>, new_ground: Int = 0 }
+
+pub fn outline(land: Succession, day: Date, change: Change, tolerance: Tolerance) -> List<Outline> {
+  match change {
+    :survey(piece) => [
+      Outline { number: piece.number, area: piece.area, sources: [], new_ground: piece.area },
+    ]
+    :resurvey(piece) => [
+      Outline { number: piece.number, area: piece.area, sources: [find(land, piece.number, day)] },
+    ]
+    :split(number, pieces) => split(find(land, number, day), pieces, tolerance)
+    :merge(numbers, merged, area) => [merge(find_each(land, numbers, day), merged, area, tolerance)]
+    :renumber(renamings) => {
+      fields = find_each(land, renamings.map(it => it.from), day)
+      List.filled_by(fields.size, i => made_of(renamings[i].to, [fields[i]]))
+    }
+    :move(area, giver, taker) => {
+      fields = find_each(land, [giver, taker], day)
+      part = Source { plot: fields[0].plot, area }
+      remainder(giver, fields[0], area) + [made_of(taker, [fields[1], part])]
+    }
+    :add(area, taker) => {
+      field = find(land, taker, day)
+      [Outline { number: taker, area: field.area + area, sources: [field], new_ground: area }]
+    }
+    :retire(number, area) => {
+      field = find(land, number, day)
+      part = Source { plot: field.plot, area: area else field.area }
+      remainder(number, field, part.area) + [made_of(none, [part])]
+    }
+  }
+}
+
+// Returns the whole of the field that has this number on this day.
+fn find(land: Succession, number: Str, day: Date) -> Source {
+  plot = land.plot_on(number, day) else fail Refusal.no_such_field(number)
+  Source { plot, area: land.plots[plot].area }
+}
+
+fn find_each(land: Succession, numbers: [Text], day: Date) -> List<Source> {
+  check_for_repeats(numbers)
+  numbers.map(number => find(land, number, day))
+}
+
+fn check_for_repeats(numbers: [Text]) {
+  var seen = Set<Text>()
+  for number in numbers {
+    if not seen.add(number) { fail Refusal.named_twice(number) }
+  }
+}
+
+fn made_of(take number: Text?, take sources: List<Source>) -> Outline {
+  Outline { number, area: sources.sum(source => source.area), sources }
+}
+
+// What's left of a field once an area has been taken from it, if anything is.
+fn remainder(number: Str, field: Source, taken: Area) -> List<Outline> {
+  if taken > field.area { fail Refusal.too_small(number, field.area, taken) }
+  area = Area.of(field.area - taken) else return []
+  [made_of(number, [Source { plot: field.plot, area }])]
+}
+
+fn split(field: Source, pieces: [Piece], tolerance: Tolerance) -> List<Outline> {
+  check_for_repeats(pieces.map(piece => piece.number))
+  check_areas(field.area, pieces.sum(piece => piece.area), tolerance)
+  pieces.map(piece => made_of(piece.number, [Source { plot: field.plot, area: piece.area }]))
+}
+
+fn merge(take fields: List<Source>, number: Str, stated: Area?, tolerance: Tolerance) -> Outline {
+  merged = made_of(number, fields)
+  area = stated else return merged
+  check_areas(merged.area, area, tolerance)
+  Outline { ..merged, area }
+}
+
+fn check_areas(on_record: Int, in_note: Int, tolerance: Tolerance) {
+  claim succeeds == ((in_note - on_record).abs() * 100 <= on_record * tolerance)
+
+  if (i128(in_note) - on_record).abs() * 100 > i128(on_record) * tolerance {
+    fail Refusal.areas_disagree(on_record, in_note)
+  }
+}
