@@ -1,0 +1,114 @@
+// Reads harvest records, as they're typed or pasted from a spreadsheet.
+import csv
+import text_search
+import time { Date }
+import unicode
+import ./figures { DecimalMark, Unit }
+import ./reading { Problem, Unreadable }
+
+pub data Harvest { key line: Int, day: Date, number: Text, kilos: Int } where kilos >= 0
+
+pub data Logbook { harvests: List<Harvest> = [], problems: List<Problem> = [] }
+
+// Where each cell is in a row. The defaults are for rows that have no heading above them.
+data Columns {
+  date: Size = 0,
+  field: Size = 1,
+  weight: Size = 2,
+  unit: Unit = :tonnes,
+  count: Size = 3,
+}
+
+// A heading may come anywhere, so that several sheets can be pasted one below another.
+pub fn read(text: Str, mark: DecimalMark) -> Logbook {
+  var logbook = Logbook {}, columns = Columns {}
+  for line in reading.lines_of(text) {
+    {
+      cells = cells_of(line.text)
+      if read_heading(cells) is some(heading) {
+        columns = heading
+      } else {
+        logbook.harvests.push(read_row(line.number, cells, columns, mark))
+      }
+    } catch unreadable {
+      logbook.problems.push(Problem { line: line.number, message: unreadable.message })
+    }
+  }
+
+  logbook
+}
+
+fn read_row(line: Int, cells: [Text], columns: Columns, mark: DecimalMark) -> Harvest {
+  // An extra cell may be the second half of a weight such as 3,850, so it isn't ignored.
+  if cells.find_last_where(cell => not cell.is_empty()) is some(last) and last >= columns.count {
+    fail Unreadable {
+      message: "Expected {columns.count} cells, but found {last + 1}. Add a row of headings, or put tabs or semicolons between the cells.",
+    }
+  }
+
+  Harvest {
+    line,
+    day: reading.date(cells.get(columns.date) else ""),
+    number: reading.number(cells.get(columns.field) else ""),
+    kilos: reading.amount(cells.get(columns.weight) else "", columns.unit, mark),
+  }
+}
+
+fn cells_of(line: Str) -> List<Text> {
+  separator = separator_in(line) else return line.words().list().map(word => Text(word))
+  rows = csv.rows(line, separator) catch _ {
+    fail Unreadable { message: "A quotation mark is out of place." }
+  }
+
+  rows.flat_map(row => row.map(cell => Text(unicode.trim(cell))))
+}
+
+// Returns none if the cells are set apart by spaces, when a comma can only be in the weight.
+fn separator_in(line: Str) -> csv.Separator? {
+  if line.has('\t') { return '\t' }
+  if line.has(';') { return ';' }
+  (before, after) = line.cut(',')
+  if after is none or before.words().list().size == 3 and before.trim()[0].is_digit() {
+    return none
+  }
+
+  ','
+}
+
+const date_words: [Str] = ["date", "day", "data", "dia"]
+const field_words: [Str] = ["field", "talhao"]
+const tonne_words: [Str] = ["tonnes", "tons", "tonnage", "toneladas", "ton", "t"]
+const kilo_words: [Str] = ["kg", "kilograms", "kilos", "quilos"]
+
+fn read_heading(cells: [Text]) -> Columns? {
+  if cells.any(cell => figures.read_date(cell) is not none) { return none }
+  titles = cells.map(cell => words_in(cell))
+  weight = try only_column(titles, tonne_words + kilo_words)
+  Columns {
+    date: try only_column(titles, date_words),
+    field: try only_column(titles, field_words),
+    weight,
+    unit: if titles[weight].any(word => kilo_words.has(word)) { :kilograms } else { :tonnes },
+    count: cells.size,
+  }
+}
+
+const not_letters = ascii_set_where(c => c is not 'a'..='z')
+
+fn words_in(title: Str) -> List<Text> {
+  text_search.fold(title).split_in(not_letters).map(word => Text(word))
+}
+
+// A title such as "t/ha", "ATR kg/t" or "field area" has one of the words, but is about something
+// else.
+const other_subjects: [Str] = ["ha", "hectare", "hectares", "area", "atr"]
+
+fn only_column(titles: [List<Text>], names: [Str]) -> Size? {
+  var found = List<Size>()
+  for at, title in titles {
+    if title.any(word => other_subjects.has(word)) { continue }
+    if title.any(word => names.has(word)) { found.push(at) }
+  }
+
+  if found.size == 1 { found[0] } else { none }
+}

@@ -1,0 +1,57 @@
+import ./helpers { date }
+
+fn weights(text: Str, mark: DecimalMark = :point) -> List<Int> {
+  logbook = read(text, mark)
+  expect logbook.problems == []
+  logbook.harvests.map(harvest => harvest.kilos)
+}
+
+fn problems(text: Str) -> List<Text> {
+  read(text, :point).problems.map(problem => "{problem.line}: {problem.message}")
+}
+
+test "cells may be set apart by tabs, semicolons, commas or spaces" {
+  row = each(
+    "2021-08-31\t012\t3,850.5\t\t",
+    "31/08/2021; 12; 3850.5",
+    "2021-08-31, 12, 3850.5 # second cut",
+    `2021-08-31,12,"3,850.5"`,
+    "  2021-08-31  12  3,850.5",
+  )
+  expect read(row, :point).harvests
+    == [Harvest { line: 1, day: date("2021-08-31"), number: "12", kilos: 3_850_500 }]
+}
+
+test "headings say where the cells are, and in what unit" {
+  sheet = "\u{feff}Talhão;Variedade;t/ha;ATR kg/t;Peso (t);Data do corte\r\n12;RB86;80;140;3.850,5;31/08/2021"
+  expect weights(sheet, mark: :comma) == [3_850_500]
+  expect weights("date,field,kg\n2021-08-31,12,3850\nfield tonnes date\n12 2 2022-01-01")
+    == [3_850, 2_000]
+}
+
+test "a weight that a comma has cut in two isn't read as its first half" {
+  expect problems("2021-08-31,12,3,850") == [
+    "1: Expected 3 cells, but found 4. Add a row of headings, or put tabs or semicolons between the cells.",
+  ]
+}
+
+test "a row that can't be read is reported, and the rest are kept" {
+  text = "2021-08-31;12;-5\n\n2021-08-31;12;5\n2021;12;5\n2021-08-31;;5\n2021-08-31;\"12;5"
+  expect read(text, :point).harvests.map(harvest => harvest.line) == [3]
+  expect problems(text) == [
+    "1: Expected tonnes written like 1,234.5, to 3 decimals at most, but found “-5”.",
+    "4: Expected a date such as 2021-08-31 or 31/08/2021, but found “2021”.",
+    "5: Expected a field number such as 12 or 12A, but it's missing.",
+    "6: A quotation mark is out of place.",
+  ]
+}
+
+test "headings with two weights aren't guessed at" {
+  logbook = read("date;field;gross t;net t\n2021-08-31;12;6;5", :point)
+  expect logbook.harvests == [] and logbook.problems.size == 2
+}
+
+test "no dated row is dropped without a word" (rest: Text) {
+  logbook = read("2021-08-31;{rest.replace("\n", "")}", :point)
+  expect logbook.harvests.size + logbook.problems.size == 1
+}
