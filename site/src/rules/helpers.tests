@@ -1,5 +1,6 @@
 import time { Date }
 import ./estate { Estate }
+import ./harvests { Harvest }
 import ./notes
 import ./redrawing { Tolerance }
 
@@ -9,4 +10,10 @@ pub fn estate_from(lines: [Str], tolerance: Tolerance = 1) -> Estate {
   notebook = notes.read(lines.join("\n"), :point)
   expect notebook.problems == []
   estate.reconstruct(notebook.notes, tolerance)
+}
+
+pub fn harvests_from(lines: [Str]) -> List<Harvest> {
+  logbook = harvests.read(lines.join("\n"), :point)
+  expect logbook.problems == []
+  logbook.harvests
 }

@@ -1,0 +1,142 @@
+// Converts every harvest to today's boundaries, season by season.
+import time { Date, Month }
+import ./carrying { descends_from, meets_split }
+import ./harvests { Harvest }
+import ./succession { Succession }
+
+// The kilograms of one harvest that came to rest on `plot`. `origin` is where they were cut.
+pub data Portion { harvest: Harvest, origin: Size, plot: Size, kilos: Int, is_estimate: Bool }
+
+// A harvest is held back if no field had its number on its date.
+pub data Season { portions: List<Portion> = [], held_back: List<Harvest> = [] }
+
+// A season is known by the year that it starts in.
+pub fn season_of(day: Date, first_month: Month) -> Int {
+  if day.month >= first_month { day.year } else { Int(day.year) - 1 }
+}
+
+// As in "2021/22", or "2021" if seasons are calendar years.
+pub fn label(year: Int, first_month: Month) -> Text {
+  if first_month == 1 { "{year}" } else { "{year}/{((year + 1) % 100).zero_pad(2)}" }
+}
+
+spec fn kilos_in(season: Season) -> Int {
+  season.portions.sum(portion => portion.kilos) + season.held_back.sum(harvest => harvest.kilos)
+}
+
+spec fn converted(seasons: Map<Int, Season>, year: Int) -> Int {
+  if seasons.get(year) is some(season) { kilos_in(season) } else { 0 }
+}
+
+spec fn recorded(harvests: [Harvest], year: Int, first_month: Month) -> Int {
+  harvests.sum(it => if season_of(it.day, first_month) == year { it.kilos } else { 0 })
+}
+
+// The portion came from the ground that had its record's number on its record's date, and it's an
+// estimate just if that ground went through a split.
+spec fn is_true_to(land: Succession, portion: Portion) -> Bool {
+  portion.origin < land.plots.size
+    and land.plots[portion.origin].goes_by(portion.harvest.number, portion.harvest.day)
+    and descends_from(land, portion.plot, portion.origin)
+    and land.plots[portion.plot].ending is none
+    and portion.is_estimate == meets_split(land, portion.origin)
+    and (portion.is_estimate or portion.kilos == portion.harvest.kilos)
+    and portion.kilos >= 0
+}
+
+spec fn is_sound(land: Succession, season: Season) -> Bool {
+  (every portion in season.portions { is_true_to(land, portion) })
+    and every harvest in season.held_back {
+      every plot in land.plots { not plot.goes_by(harvest.number, harvest.day) }
+    }
+}
+
+pub fn convert(land: Succession, harvests: [Harvest], first_month: Month) -> Map<Int, Season> {
+  // Each season has exactly the kilograms that were recorded in it.
+  claim every year: Int {
+    converted(result, year) == recorded(harvests, year, first_month)
+  }
+
+  claim every _, season in result { is_sound(land, season) }
+
+  var seasons = Map<Int, Season>()
+  for at, harvest in harvests {
+    invariant every year: Int {
+      converted(seasons, year) == recorded(harvests[..at], year, first_month)
+    }
+
+    seasons.get_or_insert(season_of(harvest.day, first_month), Season {}).add(land, harvest)
+  }
+
+  seasons
+}
+
+fn Season.add(edit self, land: Succession, harvest: Harvest) {
+  claim kilos_in(self) == kilos_in(old self) + harvest.kilos
+  claim if is_sound(land, old self) { is_sound(land, self) }
+
+  origin = land.plot_on(harvest.number, harvest.day) else {
+    @held_back.push(harvest)
+    return
+  }
+
+  carried = carrying.carry(land, origin, harvest.kilos)
+  for plot, kilos in carried.shares {
+    @portions.push(Portion { harvest, origin, plot, kilos, is_estimate: carried.is_estimate })
+  }
+}
+
+// A figure as it's shown. It can be an estimate even if the share that it got was no kilograms.
+pub data Weight { measured: Int, apportioned: Int, is_estimate: Bool }
+
+pub fn Weight.total(self) -> Int { @measured + @apportioned }
+
+pub fn weigh(portions: [Portion]) -> Weight {
+  claim result.measured + result.apportioned == portions.sum(portion => portion.kilos)
+  claim result.measured == portions.filter(it => not it.is_estimate).sum(it => it.kilos)
+  claim result.is_estimate == any portion in portions { portion.is_estimate }
+
+  var weight = Weight { measured: 0, apportioned: 0, is_estimate: false }
+  for portion in portions {
+    if portion.is_estimate {
+      weight.apportioned += portion.kilos
+      weight.is_estimate = true
+    } else {
+      weight.measured += portion.kilos
+    }
+  }
+
+  weight
+}
+
+// Where a season's kilograms are now.
+pub data Balance { on_fields: Weight, retired: Weight, held_back: Int }
+
+pub fn Balance.total(self) -> Int { @on_fields.total() + @retired.total() + @held_back }
+
+pub fn Season.balance(self, land: Succession) -> Balance {
+  claim result.on_fields.measured
+      + result.on_fields.apportioned
+      + result.retired.measured
+      + result.retired.apportioned
+      + result.held_back
+    == kilos_in(self)
+
+  var on_fields = List<Portion>(), retired = List<Portion>()
+  for at, portion in @portions {
+    invariant on_fields.sum(it => it.kilos) + retired.sum(it => it.kilos)
+      == @portions[..at].sum(it => it.kilos)
+
+    if land.plots[portion.plot].is_retired() {
+      retired.push(portion)
+    } else {
+      on_fields.push(portion)
+    }
+  }
+
+  Balance {
+    on_fields: weigh(on_fields),
+    retired: weigh(retired),
+    held_back: @held_back.sum(harvest => harvest.kilos),
+  }
+}
