@@ -73,6 +73,8 @@ pub fn write_amount(amount: Int, unit: Unit, mark: DecimalMark) -> Text {
 
 pub fn hectares(area: Int, mark: DecimalMark) -> Text { "{write_amount(area, :hectares, mark)} ha" }
 
+pub fn tonnes(kilos: Int, mark: DecimalMark) -> Text { "{write_amount(kilos, :tonnes, mark)} t" }
+
 // As in "7, 8 and 9".
 pub fn listed(items: [Text]) -> Text {
   if items.size < 2 { return items.join("") }

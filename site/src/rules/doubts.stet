@@ -1,0 +1,108 @@
+// Puts into words the notes that were refused, and the harvests that deserve a second look.
+import time { Date }
+import ./estate { Estate, Refused }
+import ./figures { DecimalMark, hectares, tonnes }
+import ./harvests { Harvest }
+import ./history
+import ./reading { Problem }
+import ./seasons { Season }
+import ./succession { Succession }
+
+// Cane hardly ever yields outside this range, in t/ha, but a misread decimal mark always does.
+const least_likely_yield = 5.0
+const most_likely_yield = 300.0
+
+pub fn explain(refused: Refused, land: Succession, mark: DecimalMark) -> Problem {
+  day = refused.note.day
+  message = match refused.reason {
+    :no_such_field(number) => "{absence(land, number, day)}."
+    :number_in_use(number) => "Other ground is already numbered {number} on {day}. Renumber that first, or use “resurvey” if it's the same ground."
+    :named_twice(number) => "Field {number} is named twice."
+    :too_small(number, has, asked) => "Field {number} has only {hectares(has, mark)}, so {hectares(asked, mark)} can't be taken from it."
+    :areas_disagree(on_record, in_note) => "The note accounts for {hectares(in_note, mark)}, but {hectares(on_record, mark)} are on record. Correct it, or put a “retire” or a “resurvey” before it."
+  }
+
+  Problem { line: refused.note.line, message }
+}
+
+// Says that a number meant nothing on a day, and when it last did or first would.
+pub fn absence(land: Succession, number: Str, day: Date) -> Text {
+  holders = land.plots.filter(plot => plot.number == number)
+  hint = if holders.last_where(plot => plot.has_ended_by(day))?.ending is some(ending) {
+    " (it was given up on {ending.day})"
+  } else if holders.first() is some(first) {
+    " (it's first used on {first.since})"
+  } else {
+    ""
+  }
+
+  "No field is numbered {number} on {day}{hint}"
+}
+
+pub fn about_harvests(
+  estate: Estate,
+  seasons: Map<Int, Season>,
+  mark: DecimalMark,
+) -> List<Problem> {
+  var doubts = List<Problem>()
+  for _, season in seasons {
+    for harvest in season.held_back {
+      reason = absence(estate.land, harvest.number, harvest.day)
+      doubts.push(doubt(harvest, "{reason}, so {tonnes(harvest.kilos, mark)} are held back."))
+    }
+
+    for plot, cuts in cuts_by_plot(season) {
+      doubts.append(repeats(cuts))
+      doubts.append(on_day_of_change(estate, plot, cuts))
+      doubts.append(unlikely_yield(estate.land.plots[plot].area, cuts, mark))
+    }
+  }
+
+  doubts.sorted_by(problem => problem.line)
+}
+
+fn doubt(harvest: Harvest, message: Str) -> Problem { Problem { line: harvest.line, message } }
+
+fn cuts_by_plot(season: Season) -> Map<Size, List<Harvest>> {
+  var cuts = Map<Size, List<Harvest>>(), seen = Set<Int>()
+  for portion in season.portions {
+    if seen.add(portion.harvest.line) {
+      cuts.get_or_insert(portion.origin, []).push(portion.harvest)
+    }
+  }
+
+  cuts
+}
+
+fn repeats(cuts: [Harvest]) -> List<Problem> {
+  var doubts = List<Problem>(), first_lines = Map<(Int, Int), Int>()
+  for cut in cuts {
+    first = first_lines.get_or_insert((cut.day.day_number(), cut.kilos), cut.line)
+    if first != cut.line {
+      doubts.push(doubt(cut, "This repeats line {first}. Both are counted."))
+    }
+  }
+
+  doubts
+}
+
+fn on_day_of_change(estate: Estate, plot: Size, cuts: [Harvest]) -> List<Problem> {
+  step = estate.origin_of(plot)
+  if step.ended.is_empty() { return [] }
+  cuts
+    .filter(cut => cut.day == step.note.day)
+    .map(
+      cut => doubt(
+        cut,
+        "Field {cut.number} was redrawn that same day. This counts for the new one.",
+      )
+    )
+}
+
+fn unlikely_yield(area: Int, cuts: [Harvest], mark: DecimalMark) -> List<Problem> {
+  kilos = cuts.sum(cut => cut.kilos)
+  yield = history.tonnes_per_hectare(kilos, F64(area))
+  if kilos == 0 or least_likely_yield <= yield <= most_likely_yield { return [] }
+  shown = mark.write(yield.to_fixed(1))
+  [doubt(cuts[0], "That makes {shown} t/ha for the season. Check the unit and the decimal mark.")]
+}

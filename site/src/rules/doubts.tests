@@ -1,0 +1,52 @@
+import ./helpers { estate_from, harvests_from }
+
+const notes = "2015-01-01 survey 12 at 100 ha\n2020-01-01 renumber 12 as 5"
+
+fn doubts_about(harvests: [Str]) -> List<Text> {
+  estate = estate_from([notes])
+  about_harvests(estate, seasons.convert(estate.land, harvests_from(harvests), 4), :point)
+    .map(problem => "{problem.line}: {problem.message}")
+}
+
+fn explained(note: Str) -> Text? {
+  estate = estate_from([notes, note])
+  explain(try estate.refused, estate.land, :comma).message
+}
+
+test "ordinary harvests raise no doubts" {
+  expect doubts_about(["2015-01-01 12 8000", "2020-06-01 5 100", "2020-06-02 5 7000"]) == []
+  expect doubts_about(["2016-06-01 12 0"]) == []
+}
+
+test "a harvest that's held back says when its number was in use" {
+  expect doubts_about(["2021-06-01 12 10", "2014-06-01 12 1.5", "2021-06-01 99 2"]) == [
+    "1: No field is numbered 12 on 2021-06-01 (it was given up on 2020-01-01), so 10 t are held back.",
+    "2: No field is numbered 12 on 2014-06-01 (it's first used on 2015-01-01), so 1.5 t are held back.",
+    "3: No field is numbered 99 on 2021-06-01, so 2 t are held back.",
+  ]
+}
+
+test "repeats, unlikely yields and harvests on the day of a change are pointed out" {
+  cuts = [
+    "2016-06-01 12 4000",
+    "2016-06-01 12 4000",
+    "2017-06-01 12 8.125",
+    "2018-06-01 12 8125000",
+    "2020-01-01 5 8000",
+  ]
+  expect doubts_about(cuts) == [
+    "2: This repeats line 1. Both are counted.",
+    "3: That makes 0.1 t/ha for the season. Check the unit and the decimal mark.",
+    "4: That makes 81,250.0 t/ha for the season. Check the unit and the decimal mark.",
+    "5: Field 5 was redrawn that same day. This counts for the new one.",
+  ]
+}
+
+test "a refusal gives the figures that disagree" {
+  expect explained("2021-01-01 split 5 into 1 50 ha, 2 40.5 ha")
+    == "The note accounts for 90,5 ha, but 100 ha are on record. Correct it, or put a “retire” or a “resurvey” before it."
+  expect explained("2021-01-01 retire 101 ha from 5")
+    == "Field 5 has only 100 ha, so 101 ha can't be taken from it."
+  expect explained("2021-01-01 retire 12")
+    == "No field is numbered 12 on 2021-01-01 (it was given up on 2020-01-01)."
+}
