@@ -1,0 +1,74 @@
+// What the agronomist has entered, and all that follows from it. Only the entries are stored.
+import json { Json }
+import storage
+import time { Month }
+import ./rules/doubts
+import ./rules/estate
+import ./rules/figures { DecimalMark }
+import ./rules/harvests
+import ./rules/history
+import ./rules/notes
+import ./rules/reading { Problem }
+import ./rules/redrawing { Tolerance }
+import ./rules/seasons { Season }
+
+// In Brazil's Centre-South, a season runs from April to March.
+pub data Records {
+  notes: Text = "",
+  harvests: Text = "",
+  mark: DecimalMark = :point,
+  first_month: Month = 4,
+  tolerance: Tolerance = 1,
+}
+
+pub Records is Json
+
+const example_notes: Str = embed "example/notes.txt"
+const example_harvests: Str = embed "example/harvests.txt"
+const example = Records { notes: example_notes, harvests: example_harvests }
+
+live saved = storage.slot("records", example)
+
+// Each entry is a value of its own, so that a change to one only reruns the stages that read it.
+pub live notes_text = @saved.value.notes
+pub live harvests_text = @saved.value.harvests
+pub live mark = @saved.value.mark
+pub live first_month = @saved.value.first_month
+pub live tolerance = @saved.value.tolerance
+
+pub fn set_notes(text: Str) { @saved.change(it => it.notes = text) }
+pub fn set_harvests(text: Str) { @saved.change(it => it.harvests = text) }
+pub fn set_mark(chosen: DecimalMark) { @saved.change(it => it.mark = chosen) }
+pub fn set_first_month(chosen: Month) { @saved.change(it => it.first_month = chosen) }
+pub fn set_tolerance(chosen: Tolerance) { @saved.change(it => it.tolerance = chosen) }
+
+pub live notebook = notes.read(@notes_text, @mark)
+pub live logbook = harvests.read(@harvests_text, @mark)
+pub live farm = estate.reconstruct(@notebook.notes, @tolerance)
+
+pub live note_problems: List<Problem> = if @farm.refused is some(refused) {
+  (@notebook.problems + [doubts.explain(refused, @farm.land, @mark)]).sorted_by(it => it.line)
+} else {
+  @notebook.problems
+}
+
+// While a note is wrong, any figure could be on the wrong ground, so none is worked out.
+pub live is_settled = @note_problems.is_empty()
+
+pub live by_season = if @is_settled {
+  seasons.convert(@farm.land, @logbook.harvests, @first_month)
+} else {
+  Map<Int, Season>()
+}
+
+pub live years = @by_season.keys().sorted()
+pub live fields = history.of_fields(@farm, @by_season)
+pub live harvest_doubts = doubts.about_harvests(@farm, @by_season, @mark)
+
+// Whether fewer lines would be unreadable with the other decimal mark.
+pub live suits_other_mark = @unreadable_count > 0
+  and notes.read(@notes_text, @mark.other()).problems.size
+      + harvests.read(@harvests_text, @mark.other()).problems.size
+    < @unreadable_count
+
+live unreadable_count = @notebook.problems.size + @logbook.problems.size

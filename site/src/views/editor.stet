@@ -1,0 +1,77 @@
+// A box to paste lines into, with what's wrong with them below it.
+import extra/code_view { CodeField, Mark }
+import ../rules/reading { Problem }
+
+// A paste in the wrong box can make thousands of problems, and the first few say why.
+const max_listed = 20
+
+pub view Editor(
+  id: HtmlName,
+  title: Str,
+  summary: Str,
+  placeholder: Str,
+  text: Str,
+  errors: [Problem],
+  warnings: [Problem],
+  on.edit: Text,
+  children: view(),
+) {
+  var draft = Text(text)
+
+  // The text also changes when a file is opened, or when another tab edits it.
+  task follow_text {
+    restart on text
+
+    @draft = text
+  }
+
+  task report_edits {
+    restart on @draft
+
+    if @draft != text { on.edit(@draft) }
+  }
+
+  fn go_to_line(line: Int) {
+    Window.focus(id)
+    Window.place_caret(id, @draft.split_text("\n").chunks(line).list()[0].join("\n"))
+  }
+
+  <section class="sheet editor" aria-label="{title} box">
+    <header>
+      <h2>{title} " " <small>{summary}</small></h2>
+    </header>
+    <CodeField
+      id={id}
+      aria-label={title}
+      placeholder={placeholder}
+      indent="\t"
+      marks={marks_for(text, errors)}
+      value={edit @draft}
+    />
+    <Problems problems={errors} tone="danger" on.pick={go_to_line(value)}/>
+    <Problems problems={warnings} tone="warning" on.pick={go_to_line(value)}/>
+    children()
+  </section>
+}
+
+view Problems(problems: [Problem], tone: Literal, on.pick: Int) {
+  if problems.is_empty() { return }
+  <ul class="problems {tone}">
+    for at, problem in problems[..min(problems.size, max_listed)] key at {
+      <li>
+        <button class="link" on.click={on.pick(problem.line)}>"Line {problem.line}"</button>
+        " "
+        <span>{problem.message}</span>
+      </li>
+    }
+    if problems.size > max_listed { <li>"And {problems.size - max_listed} more."</li> }
+  </ul>
+}
+
+fn marks_for(text: Str, problems: [Problem]) -> List<Mark> {
+  lines = text.lines()
+  problems.filter_map(problem => {
+    line = try lines.get(problem.line - 1)
+    Mark { line: problem.line, start: 0, end: line.size }
+  })
+}

@@ -1,0 +1,64 @@
+import test_tabs { css, open_tab }
+import ../rules/notes
+import ./helpers { open_with }
+
+with test_tabs
+
+const survey = "2019-01-01 survey 1 at 10 ha"
+
+test "every sample in the guide can be read, and means the same in both languages" {
+  sample = each(Sample.all)
+  english = notes.read("2020-01-01 {sample.english}", :point)
+  expect english.notes.size == 1
+  expect english == notes.read("2020-01-01 {sample.portuguese}", :comma)
+}
+
+test "the example has nothing wrong with it" {
+  tab = open_tab("/")
+  expect tab.texts(css(".editor h2")) == ["Field notes 18 notes", "Harvests 68 records"]
+  expect tab.count(css(".problems")) == 0
+}
+
+test "mistakes are listed by line, until they're mended" {
+  tab = open_with([survey, "2020-01-01 retire 2", "soon"], ["2019-06-01 1 lots"])
+  expect tab.texts(css(".problems li")) == [
+    "Line 2 No field is numbered 2 on 2020-01-01.",
+    "Line 3 Expected a date such as 2021-08-31 or 31/08/2021, but found “soon”.",
+    "Line 1 Expected tonnes written like 1,234.5, to 3 decimals at most, but found “lots”.",
+  ]
+  tab.click("Line 3")
+  expect tab.is_focused("Field notes")
+  tab.type("Field notes", survey)
+  tab.type("Harvests", "2019-06-01 1 800")
+  expect tab.count(css(".problems")) == 0
+}
+
+test "a long list of mistakes is cut short" {
+  tab = open_with(List.filled(25, "oops"), [])
+  expect tab.texts(css(".problems li")).last() == "And 5 more."
+}
+
+test "figures with decimal commas get an offer to read them that way" {
+  tab = open_with(["01/01/2019 medir 1 com 10,5 ha"], ["01/06/2019;1;1.020,5"])
+  tab.click("Read them that way")
+  expect tab.value("Figures look like") == "comma"
+  expect tab.count(css(".problems")) == 0 and not tab.is_visible("Read them that way")
+}
+
+test "a wider tolerance lets a note through" {
+  tab = open_with([survey, "2020-01-01 split 1 into 2 5 ha, 3 4.8 ha"], [])
+  expect tab.count(css(".problems li")) == 1
+  tab.type("Areas may differ by", "2%")
+  expect tab.count(css(".problems li")) == 0
+}
+
+test "what's entered outlasts a reload, and two tabs don't undo each other's edits" {
+  first = open_with([survey], [])
+  second = open_tab("/")
+  second.type("Harvests", "2019-06-01 1 800")
+  first.type("Field notes", "{survey} # checked")
+  expect first.value("Harvests") == "2019-06-01 1 800"
+  second.reload()
+  expect second.value("Field notes") == "{survey} # checked"
+  expect second.value("Harvests") == "2019-06-01 1 800"
+}
