@@ -10,9 +10,12 @@
   --measured: light-dark(#3c7d47, #6fb878);
   --apportioned: light-dark(#d9962b, #e0a648);
   --estimate-text: light-dark(#8a5300, #f0c27a);
+  --hatch: light-dark(#c9861f70, #e0a64855);
+  --low-yield: light-dark(#f8f8e4, #23281d);
+  --high-yield: light-dark(#7dbf7c, #2d6f3b);
 }
 
-body { background: var(--paper) }
+html, body { background: var(--paper) }
 
 h1, h2, h3 { font-family: var(--font-heading); letter-spacing: 0 }
 h2 { font-size: 1.35rem }
@@ -49,3 +52,15 @@ h2 small { font: 0.85rem var(--font-sans); color: var(--muted-foreground) }
 .sheet > header { display: flex; flex-wrap: wrap; align-items: center; justify-content: space-between; gap: 0.5rem 1rem }
 
 .alert { display: flex; flex-wrap: wrap; align-items: center; justify-content: space-between; gap: 0.5rem 1rem }
+
+[role="tabpanel"] { display: grid; grid-template-columns: minmax(0, 1fr); gap: 1rem; padding: 0; margin: 0 }
+
+/* An estimate looks the same wherever it's drawn. */
+.estimate { color: var(--estimate-text); font-style: italic }
+.hatched {
+  background-image: repeating-linear-gradient(135deg, var(--hatch) 0 1.5px, transparent 1.5px 6px);
+}
+
+.legend { display: flex; flex-wrap: wrap; gap: 0.3rem 1.2rem; padding: 0; list-style: none; font-size: 0.82rem; color: var(--muted-foreground) }
+.legend li { display: flex; align-items: center; gap: 0.4rem; margin: 0 }
+.legend i { width: 1.6rem; height: 0.85rem; border-radius: 3px; box-shadow: inset 0 0 0 1px var(--border) }

@@ -1,5 +1,8 @@
 import icons { Icon }
+import widgets/tabs
+import ./views/history { HistoryStage }
 import ./views/records { RecordsStage }
+import ./views/stages { StageTabs }
 
 view Page() {
   <div class="page">
@@ -10,6 +13,14 @@ view Page() {
         <p>"Years of cane harvests, carried through every split, merger and renumbering."</p>
       </hgroup>
     </header>
-    <main><RecordsStage/></main>
+    <main>
+      <StageTabs/>
+      <tabs.Panel id="stages">
+        match stages.current {
+          :records => <RecordsStage/>
+          :history => <HistoryStage/>
+        }
+      </tabs.Panel>
+    </main>
   </div>
 }

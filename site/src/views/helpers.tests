@@ -1,9 +1,55 @@
-import test_tabs { BrowserTab, open_tab }
+import test_tabs { BrowserTab, css, open_tab }
+
+pub fn go_to(tab: BrowserTab, stage: Str) { tab.click(css("[data-stage={stage}]")) }
+
+pub fn status_of(tab: BrowserTab, stage: Str) -> Text {
+  tab.texts(css("[data-stage={stage}] small")).join("")
+}
+
+pub fn open_records() -> BrowserTab {
+  tab = open_tab("/")
+  go_to(tab, "records")
+  tab
+}
 
 // Opens the page and enters these lines, in place of the example.
 pub fn open_with(notes: [Str], harvests: [Str]) -> BrowserTab {
-  tab = open_tab("/")
+  tab = open_records()
   tab.type("Field notes", notes.join("\n"))
   tab.type("Harvests", harvests.join("\n"))
   tab
+}
+
+// A small estate whose figures can be worked out by hand. The first field 12 ends up as 30 ha of
+// field 5, 60 ha of field 7 and 10 ha of retired land. Today's 12 was once 14.
+pub fn open_small_estate(stage: Str) -> BrowserTab {
+  tab = open_with(
+    [
+      "2019-01-01 survey 12 at 100 ha",
+      "2019-01-01 survey 14 at 50 ha",
+      "2019-01-01 survey 7 at 40 ha",
+      "2020-02-01 split 12 into 5 40 ha, 6 60 ha # new road",
+      "2021-02-01 renumber 14 as 12",
+      "2021-02-01 merge 6, 7 into 7 at 100 ha",
+      "2022-02-01 retire 10 ha from 5",
+    ],
+    [
+      "2019-06-01 12 8000",
+      "2019-07-01 14 3500",
+      "2020-03-31 7 3600",
+      "2020-06-01 6 4200",
+      "2021-06-01 12 4500",
+      "2021-07-01 7 9100.5",
+      "2021-08-01 5 0",
+    ],
+  )
+  go_to(tab, stage)
+  tab
+}
+
+// Reads a table back, with a bar between the cells of a row.
+pub fn rows_of(tab: BrowserTab, table: Str) -> List<Text> {
+  width = tab.count(css("{table} thead th"))
+  cells = tab.texts(css("{table} tbody tr:not([aria-hidden]) > :is(td, th)"))
+  cells.chunks(width).list().map(row => row.join(" | "))
 }

@@ -1,6 +1,6 @@
-import test_tabs { css, open_tab }
+import test_tabs { css }
 import ../rules/notes
-import ./helpers { open_with }
+import ./helpers { go_to, open_records, open_with }
 
 with test_tabs
 
@@ -14,7 +14,7 @@ test "every sample in the guide can be read, and means the same in both language
 }
 
 test "the example has nothing wrong with it" {
-  tab = open_tab("/")
+  tab = open_records()
   expect tab.texts(css(".editor h2")) == ["Field notes 18 notes", "Harvests 68 records"]
   expect tab.count(css(".problems")) == 0
 }
@@ -54,11 +54,12 @@ test "a wider tolerance lets a note through" {
 
 test "what's entered outlasts a reload, and two tabs don't undo each other's edits" {
   first = open_with([survey], [])
-  second = open_tab("/")
+  second = open_records()
   second.type("Harvests", "2019-06-01 1 800")
   first.type("Field notes", "{survey} # checked")
   expect first.value("Harvests") == "2019-06-01 1 800"
   second.reload()
+  go_to(second, "records")
   expect second.value("Field notes") == "{survey} # checked"
   expect second.value("Harvests") == "2019-06-01 1 800"
 }

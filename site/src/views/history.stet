@@ -1,0 +1,31 @@
+// The last stage, which compares today's fields across the seasons.
+import ../state
+import ./history_table { HistoryTable, Measure }
+import ./stages { Notice, WhenConverted }
+
+var measure = Measure.yield
+
+pub view HistoryStage() {
+  live held_back = state.by_season.values().sum(season => season.held_back.size)
+
+  <WhenConverted>
+    if @held_back > 0 {
+      <Notice tone="warning">
+        "The figures leave out {@held_back.with_noun("harvest", "harvests")} whose number meant no field at the time."
+      </Notice>
+    }
+    <section class="sheet">
+      <header>
+        <h2>"Today's fields, season by season"</h2>
+        <div class="segmented" role="group" aria-label="Measure">
+          for choice in Measure.all {
+            <button aria-pressed={choice == @measure} on.click={@measure = choice}>
+              {choice.unit}
+            </button>
+          }
+        </div>
+      </header>
+      <HistoryTable measure={@measure}/>
+    </section>
+  </WhenConverted>
+}

@@ -1,0 +1,86 @@
+import test_tabs { css, wait }
+import ./helpers { go_to, open_small_estate, open_with, rows_of, status_of }
+
+with test_tabs
+
+const survey = "2019-01-01 survey 1 at 10 ha"
+
+test "yields are compared on today's boundaries, with estimates and partial seasons marked" {
+  tab = open_small_estate("history")
+  expect tab.texts(css(".history th")) == ["Field", "ha", "2019/20", "2020/21", "2021/22", "Mean"]
+  expect rows_of(tab, ".history") == [
+    "5 | 30 | ≈80.0 | – | ≈0.0 | ≈40.0",
+    "7 | 100 | ≈84.0 | 70.0* | 91.0 | ≈83.5",
+    "12 | 50 | 70.0 | – | 90.0 | 80.0",
+  ]
+  expect status_of(tab, "history") == "3 fields today"
+}
+
+test "the same table can be read in tonnes" {
+  tab = open_small_estate("history")
+  tab.click("tonnes")
+  expect rows_of(tab, ".history") == [
+    "5 | 30 | ≈2,400 | – | ≈0 | ≈2,400",
+    "7 | 100 | ≈8,400 | 4,200* | 9,101 | ≈21,701",
+    "12 | 50 | 3,500 | – | 4,500 | 8,000",
+  ]
+}
+
+test "fields can be ranked by their mean" {
+  tab = open_small_estate("history")
+  tab.click(css("th button", text: "Mean"))
+  expect tab.texts(css(".history tbody td:first-child")) == ["5", "12", "7"]
+}
+
+test "a harvest changes season when the first month does" {
+  tab = open_small_estate("records")
+  tab.type("Seasons start in", "January")
+  go_to(tab, "history")
+  expect tab.texts(css(".history th"))[2..5] == ["2019", "2020", "2021"]
+  expect rows_of(tab, ".history")[1] == "7 | 100 | ≈80.0* | 78.0 | 91.0 | ≈83.5"
+}
+
+test "no figure is shown while a note is wrong" {
+  tab = open_with([survey, "2020-01-01 retire 2"], ["2019-06-01 1 800"])
+  go_to(tab, "history")
+  expect tab.count(css(".history")) == 0
+  expect tab.has_text(css(".alert"), "Line 2: No field is numbered 2 on 2020-01-01.")
+  expect status_of(tab, "records") == "1 line to mend"
+  tab.click("Open the records")
+  tab.type("Field notes", survey)
+  go_to(tab, "history")
+  expect rows_of(tab, ".history") == ["1 | 10 | 80.0 | 80.0"]
+}
+
+test "the history says which harvests it leaves out" {
+  tab = open_with([survey], ["2019-06-01 1 800", "2019-06-01 2 5", "2019-06-01 1 ?"])
+  go_to(tab, "history")
+  expect tab.texts(css(".alert span")) == [
+    "The figures leave out 1 line of harvests that can't be read.",
+    "The figures leave out 1 harvest whose number meant no field at the time.",
+  ]
+}
+
+test "an estate with nothing to show says what's missing" {
+  tab = open_with([], [])
+  go_to(tab, "history")
+  expect tab.is_visible("There are no fields yet. Begin with a survey of each one.")
+  tab.click("Open the records")
+  tab.type("Field notes", "{survey}\n2020-01-01 retire 1")
+  go_to(tab, "history")
+  expect tab.is_visible("There are no harvests to carry yet.")
+  tab.click("Open the records")
+  tab.type("Harvests", "2019-06-01 1 800")
+  go_to(tab, "history")
+  expect tab.is_visible("All the land has been retired.")
+}
+
+test "a large estate's fields can be searched" {
+  surveys = List.filled_by(30, at => "2019-01-01 survey {at + 1} at 10 ha")
+  tab = open_with(surveys.map(line => line[..]), ["2019-06-01 30 800"])
+  go_to(tab, "history")
+  expect rows_of(tab, ".history").size == 25
+  tab.type("Find a field", "30")
+  wait(1s)
+  expect rows_of(tab, ".history") == ["30 | 10 | 80.0 | 80.0"]
+}

@@ -1,0 +1,104 @@
+// The row of stages, each with a word on how it went.
+import icons { Icon }
+import widgets/tabs
+import ../state
+
+pub table Stage | title: Str {
+  records       | "Records"
+  history       | "History"
+}
+
+pub var current = Stage.history
+
+pub fn go_to(stage: Stage) { @current = stage }
+
+type Health = good | doubtful | broken | waiting
+data Status { health: Health, text: Text }
+
+pub view StageTabs() {
+  <tabs.Tabs
+    id="stages"
+    class="stages"
+    aria-label="Stages"
+    items={Stage.all}
+    selected={@current}
+    on.select={@current = value}
+  >
+    view label(stage) {
+      status = status_of(stage)
+      <span class="stage" data-stage={stage.name} data-health={status.health.name}>
+        <Icon name={icon_for(status.health)}/>
+        <b>{stage.title}</b>
+        " "
+        <small>{status.text}</small>
+      </span>
+    }
+  </tabs.Tabs>
+}
+
+table icon_for(health: Health) -> icons.Drawing {
+  :good     => icons.circle_check
+  :doubtful => icons.triangle_alert
+  :broken   => icons.circle_x
+  :waiting  => icons.circle_dashed
+}
+
+fn status_of(stage: Stage) -> Status {
+  if stage == :records { return records_status() }
+  if not state.is_settled or state.farm.steps.is_empty() {
+    return Status { health: :waiting, text: "Waiting for the notes" }
+  }
+
+  Status { health: :good, text: "{state.fields.size.with_noun("field", "fields")} today" }
+}
+
+fn records_status() -> Status {
+  mistakes = state.note_problems.size + state.logbook.problems.size
+  doubts = state.harvest_doubts.size
+  if mistakes > 0 {
+    return Status { health: :broken, text: "{mistakes.with_noun("line", "lines")} to mend" }
+  }
+
+  if doubts > 0 {
+    return Status { health: :doubtful, text: "{doubts.with_noun("thing", "things")} to check" }
+  }
+
+  notes = state.notebook.notes.size.with_noun("note", "notes")
+  harvests = state.logbook.harvests.size.with_noun("harvest", "harvests")
+  Status {
+    health: if state.farm.steps.is_empty() { :waiting } else { :good },
+    text: "{notes}, {harvests}",
+  }
+}
+
+// Says why a stage has less to show than it might, and leads back to the records.
+pub view Notice(tone: Literal, children: view()) {
+  <p class="alert {tone}">
+    <span>children()</span>
+    <button class="small" on.click={go_to(:records)}>"Open the records"</button>
+  </p>
+}
+
+// Draws its children only when the notes are good and there are harvests to carry.
+pub view WhenConverted(children: view()) {
+  unreadable = state.logbook.problems.size
+
+  if state.note_problems.first() is some(problem) {
+    <Notice tone="danger">
+      "No harvest is carried until the notes are mended, since it might land on the wrong ground. Line {problem.line}: {problem.message}"
+    </Notice>
+    return
+  }
+  if unreadable > 0 {
+    <Notice tone="danger">
+      "The figures leave out {unreadable.with_noun("line", "lines")} of harvests that can't be read."
+    </Notice>
+  }
+  if state.farm.steps.is_empty() {
+    <Notice tone="primary">"There are no fields yet. Begin with a survey of each one."</Notice>
+  } else if state.years.is_empty() {
+    <Notice tone="primary">"There are no harvests to carry yet."</Notice>
+  } else {
+    children()
+  }
+}
