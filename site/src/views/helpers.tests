@@ -1,4 +1,6 @@
-import test_tabs { BrowserTab, css, open_tab }
+import json
+import test_tabs { BrowserTab, css, open_blank_tab, open_tab }
+import ../state { Records }
 
 pub fn go_to(tab: BrowserTab, stage: Str) { tab.click(css("[data-stage={stage}]")) }
 
@@ -12,18 +14,20 @@ pub fn open_records() -> BrowserTab {
   tab
 }
 
-// Opens the page and enters these lines, in place of the example.
-pub fn open_with(notes: [Str], harvests: [Str]) -> BrowserTab {
-  tab = open_records()
-  tab.type("Field notes", notes.join("\n"))
-  tab.type("Harvests", harvests.join("\n"))
+// Opens the page with these lines saved, in place of the example.
+pub fn open_with(notes: [Str], harvests: [Str], stage: Str = "records") -> BrowserTab {
+  records = Records { notes: notes.join("\n"), harvests: harvests.join("\n") }
+  tab = open_blank_tab()
+  tab.store(:local, "records", json.encode(records))
+  tab.visit("/")
+  go_to(tab, stage)
   tab
 }
 
 // A small estate whose figures can be worked out by hand. The first field 12 ends up as 30 ha of
 // field 5, 60 ha of field 7 and 10 ha of retired land. Today's 12 was once 14.
 pub fn open_small_estate(stage: Str) -> BrowserTab {
-  tab = open_with(
+  open_with(
     [
       "2019-01-01 survey 12 at 100 ha",
       "2019-01-01 survey 14 at 50 ha",
@@ -42,9 +46,8 @@ pub fn open_small_estate(stage: Str) -> BrowserTab {
       "2021-07-01 7 9100.5",
       "2021-08-01 5 0",
     ],
+    stage: stage,
   )
-  go_to(tab, stage)
-  tab
 }
 
 // Reads a table back, with a bar between the cells of a row.

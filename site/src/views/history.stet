@@ -1,6 +1,8 @@
 // The last stage, which compares today's fields across the seasons.
 import ../state
+import ./field_card { FieldCard }
 import ./history_table { HistoryTable, Measure }
+import ./selection
 import ./stages { Notice, WhenConverted }
 
 var measure = Measure.yield
@@ -14,18 +16,25 @@ pub view HistoryStage() {
         "The figures leave out {@held_back.with_noun("harvest", "harvests")} whose number meant no field at the time."
       </Notice>
     }
-    <section class="sheet">
-      <header>
-        <h2>"Today's fields, season by season"</h2>
-        <div class="segmented" role="group" aria-label="Measure">
-          for choice in Measure.all {
-            <button aria-pressed={choice == @measure} on.click={@measure = choice}>
-              {choice.unit}
-            </button>
-          }
-        </div>
-      </header>
-      <HistoryTable measure={@measure}/>
-    </section>
+    <div class="results">
+      <Comparison/>
+      if selection.field is some(field) { <FieldCard field={field}/> }
+    </div>
   </WhenConverted>
+}
+
+view Comparison() {
+  <section class="sheet">
+    <header>
+      <h2>"Today's fields, season by season"</h2>
+      <div class="segmented" role="group" aria-label="Measure">
+        for choice in Measure.all {
+          <button aria-pressed={choice == @measure} on.click={@measure = choice}>
+            {choice.unit}
+          </button>
+        }
+      </div>
+    </header>
+    <HistoryTable measure={@measure}/>
+  </section>
 }

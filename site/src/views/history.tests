@@ -41,8 +41,7 @@ test "a harvest changes season when the first month does" {
 }
 
 test "no figure is shown while a note is wrong" {
-  tab = open_with([survey, "2020-01-01 retire 2"], ["2019-06-01 1 800"])
-  go_to(tab, "history")
+  tab = open_with([survey, "2020-01-01 retire 2"], ["2019-06-01 1 800"], stage: "history")
   expect tab.count(css(".history")) == 0
   expect tab.has_text(css(".alert"), "Line 2: No field is numbered 2 on 2020-01-01.")
   expect status_of(tab, "records") == "1 line to mend"
@@ -53,8 +52,11 @@ test "no figure is shown while a note is wrong" {
 }
 
 test "the history says which harvests it leaves out" {
-  tab = open_with([survey], ["2019-06-01 1 800", "2019-06-01 2 5", "2019-06-01 1 ?"])
-  go_to(tab, "history")
+  tab = open_with(
+    [survey],
+    ["2019-06-01 1 800", "2019-06-01 2 5", "2019-06-01 1 ?"],
+    stage: "history",
+  )
   expect tab.texts(css(".alert span")) == [
     "The figures leave out 1 line of harvests that can't be read.",
     "The figures leave out 1 harvest whose number meant no field at the time.",
@@ -62,8 +64,7 @@ test "the history says which harvests it leaves out" {
 }
 
 test "an estate with nothing to show says what's missing" {
-  tab = open_with([], [])
-  go_to(tab, "history")
+  tab = open_with([], [], stage: "history")
   expect tab.is_visible("There are no fields yet. Begin with a survey of each one.")
   tab.click("Open the records")
   tab.type("Field notes", "{survey}\n2020-01-01 retire 1")
@@ -77,8 +78,7 @@ test "an estate with nothing to show says what's missing" {
 
 test "a large estate's fields can be searched" {
   surveys = List.filled_by(30, at => "2019-01-01 survey {at + 1} at 10 ha")
-  tab = open_with(surveys.map(line => line[..]), ["2019-06-01 30 800"])
-  go_to(tab, "history")
+  tab = open_with(surveys.map(line => line[..]), ["2019-06-01 30 800"], stage: "history")
   expect rows_of(tab, ".history").size == 25
   tab.type("Find a field", "30")
   wait(1s)

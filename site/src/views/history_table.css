@@ -17,3 +17,8 @@
 }
 
 .ramp { background: linear-gradient(to right, var(--low-yield), var(--high-yield)) }
+
+.chosen { box-shadow: inset 0 0 0 2px var(--foreground) }
+
+.field { min-width: 2.4rem; padding: 0.25rem 0.5rem; border-radius: 1rem; background: var(--secondary); font-weight: 700; text-align: center }
+.field[aria-pressed="true"] { background: var(--primary); color: var(--primary-foreground) }

@@ -5,6 +5,7 @@ import ../rules/figures
 import ../rules/history { Field }
 import ../rules/seasons { Weight }
 import ../state
+import ./selection
 import ./shown { Marked }
 
 pub table Measure | unit: Str {
@@ -78,7 +79,7 @@ pub view HistoryTable(measure: Measure) {
     view cell(row, column) {
       field = state.fields.get(row.at) else return
       match column {
-        "number" => <b>{field.number}</b>
+        "number" => <FieldButton number={field.number}/>
         "area" => "{figures.write_amount(field.area, :hectares, state.mark)}"
         "overall" => <Overall field={field} measure={measure}/>
         else => {
@@ -97,13 +98,37 @@ pub view HistoryTable(measure: Measure) {
   </ul>
 }
 
+view FieldButton(number: Str) {
+  <button
+    class="plain field"
+    aria-label="Field {number}"
+    aria-pressed={selection.field?.number == number}
+    on.click={selection.choose_field(number)}
+  >
+    {number}
+  </button>
+}
+
+// The keyboard skips these cells, since it can reach each season from the field's chart.
 view SeasonCell(field: Field, year: Int, measure: Measure) {
+  fn choose() {
+    selection.choose_field(field.number)
+    selection.choose_year(year)
+  }
+
   if field.figures.get(year) is some(figure) {
     (weight, yield) = (figure.weight, field.yield_of(figure))
-    <span class="figure shaded" class.hatched={weight.is_estimate} style.--shade={shade_of(yield)}>
+    <button
+      class="plain figure shaded"
+      class.hatched={weight.is_estimate}
+      class.chosen={selection.field?.plot == field.plot and selection.year == year}
+      style.--shade={shade_of(yield)}
+      tabindex="-1"
+      on.click={choose()}
+    >
       <Marked text={measure.text(weight, yield)} is_estimate={weight.is_estimate}/>
       if figure.is_partial() { "*" }
-    </span>
+    </button>
   } else {
     <span class="figure muted">"–"</span>
   }
