@@ -3,6 +3,7 @@ import widgets/tabs
 import ./views/history { HistoryStage }
 import ./views/records { RecordsStage }
 import ./views/stages { StageTabs }
+import ./views/succession { SuccessionStage }
 
 view Page() {
   <div class="page">
@@ -18,6 +19,7 @@ view Page() {
       <tabs.Panel id="stages">
         match stages.current {
           :records => <RecordsStage/>
+          :succession => <SuccessionStage/>
           :history => <HistoryStage/>
         }
       </tabs.Panel>

@@ -7,6 +7,7 @@ import ./rules/estate
 import ./rules/figures { DecimalMark }
 import ./rules/harvests
 import ./rules/history
+import ./rules/kinship { Kinship }
 import ./rules/notes
 import ./rules/reading { Problem }
 import ./rules/redrawing { Tolerance }
@@ -45,6 +46,8 @@ pub fn set_tolerance(chosen: Tolerance) { @saved.change(it => it.tolerance = cho
 pub live notebook = notes.read(@notes_text, @mark)
 pub live logbook = harvests.read(@harvests_text, @mark)
 pub live farm = estate.reconstruct(@notebook.notes, @tolerance)
+pub live kin = Kinship(@farm.land)
+pub live reused_numbers = @kin.reused_numbers(@farm.land)
 
 pub live note_problems: List<Problem> = if @farm.refused is some(refused) {
   (@notebook.problems + [doubts.explain(refused, @farm.land, @mark)]).sorted_by(it => it.line)

@@ -1,7 +1,9 @@
 // The last stage, which compares today's fields across the seasons.
+import ../rules/history { Field }
 import ../state
 import ./field_card { FieldCard }
 import ./history_table { HistoryTable, Measure }
+import ./river { RiverChart }
 import ./selection
 import ./stages { Notice, WhenConverted }
 
@@ -20,6 +22,7 @@ pub view HistoryStage() {
       <Comparison/>
       if selection.field is some(field) { <FieldCard field={field}/> }
     </div>
+    if selection.field is some(field) { <Ancestry field={field}/> }
   </WhenConverted>
 }
 
@@ -36,5 +39,12 @@ view Comparison() {
       </div>
     </header>
     <HistoryTable measure={@measure}/>
+  </section>
+}
+
+view Ancestry(field: Field) {
+  <section class="sheet">
+    <h2>"The ground that's now field {field.number}"</h2>
+    <RiverChart key={field.plot} label="Ancestry" plots={state.kin.ancestors(field.plot)}/>
   </section>
 }

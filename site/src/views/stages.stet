@@ -5,6 +5,7 @@ import ../state
 
 pub table Stage | title: Str {
   records       | "Records"
+  succession    | "Succession"
   history       | "History"
 }
 
@@ -49,8 +50,13 @@ fn status_of(stage: Stage) -> Status {
     return Status { health: :waiting, text: "Waiting for the notes" }
   }
 
-  Status { health: :good, text: "{state.fields.size.with_noun("field", "fields")} today" }
+  match stage {
+    :succession => good("{state.reused_numbers.size.with_noun("number", "numbers")} reused")
+    else => good("{state.fields.size.with_noun("field", "fields")} today")
+  }
 }
+
+fn good(text: Str) -> Status { Status { health: :good, text } }
 
 fn records_status() -> Status {
   mistakes = state.note_problems.size + state.logbook.problems.size
@@ -95,10 +101,26 @@ pub view WhenConverted(children: view()) {
     </Notice>
   }
   if state.farm.steps.is_empty() {
-    <Notice tone="primary">"There are no fields yet. Begin with a survey of each one."</Notice>
+    <NoFields/>
   } else if state.years.is_empty() {
     <Notice tone="primary">"There are no harvests to carry yet."</Notice>
   } else {
     children()
   }
+}
+
+// Draws its children if any note could be followed.
+pub view WhenSurveyed(children: view()) {
+  if state.note_problems.first() is some(problem) {
+    <Notice tone="danger">
+      "This is incomplete until the notes are mended. Line {problem.line}: {problem.message}"
+    </Notice>
+  } else if state.farm.steps.is_empty() {
+    <NoFields/>
+  }
+  if not state.farm.steps.is_empty() { children() }
+}
+
+view NoFields() {
+  <Notice tone="primary">"There are no fields yet. Begin with a survey of each one."</Notice>
 }
