@@ -1,5 +1,6 @@
 import icons { Icon }
 import widgets/tabs
+import ./views/areas { AreasStage }
 import ./views/history { HistoryStage }
 import ./views/records { RecordsStage }
 import ./views/stages { StageTabs }
@@ -20,6 +21,7 @@ view Page() {
         match stages.current {
           :records => <RecordsStage/>
           :succession => <SuccessionStage/>
+          :areas => <AreasStage/>
           :history => <HistoryStage/>
         }
       </tabs.Panel>

@@ -88,3 +88,15 @@ fn step_for(
 pub fn Estate.origin_of(self, plot: Size) -> read Step {
   @steps[@steps.partition_point(step => step.drawn[0] <= plot) - 1]
 }
+
+// The estate's hectares, from the first surveys to today.
+pub data AreaBalance { brought_in: Int, retired: Int, difference: Int, today: Int }
+
+pub fn Estate.area_balance(self) -> AreaBalance {
+  AreaBalance {
+    brought_in: @steps.sum(step => step.new_ground),
+    retired: @steps.sum(step => step.retired),
+    difference: @steps.sum(step => step.difference),
+    today: @land.plots.filter(plot => plot.is_current()).sum(plot => plot.area),
+  }
+}

@@ -132,6 +132,8 @@ test "the history agrees with living through the years" (events: List<Event>) {
 
   estate = estate_from(notes.reversed().map(note => note[..]), tolerance: 0)
   expect estate.refused is none
+  areas = estate.area_balance()
+  expect areas.brought_in - areas.retired == areas.today and areas.difference == 0
   converted = seasons.convert(estate.land, harvests_from(cuts.map(cut => cut[..])), 1)
   fields = of_fields(estate, converted)
   expect fields.map(field => field.number) == farm.keys().sorted().map(number => "{number}")

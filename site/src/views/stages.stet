@@ -6,6 +6,7 @@ import ../state
 pub table Stage | title: Str {
   records       | "Records"
   succession    | "Succession"
+  areas         | "Areas"
   history       | "History"
 }
 
@@ -52,11 +53,18 @@ fn status_of(stage: Stage) -> Status {
 
   match stage {
     :succession => good("{state.reused_numbers.size.with_noun("number", "numbers")} reused")
+    :areas => areas_status()
     else => good("{state.fields.size.with_noun("field", "fields")} today")
   }
 }
 
 fn good(text: Str) -> Status { Status { health: :good, text } }
+
+fn areas_status() -> Status {
+  differences = state.farm.steps.count(step => step.difference != 0)
+  if differences == 0 { return good("Every hectare agrees") }
+  good(differences.with_noun("survey difference", "survey differences"))
+}
 
 fn records_status() -> Status {
   mistakes = state.note_problems.size + state.logbook.problems.size
