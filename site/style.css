@@ -39,6 +39,7 @@ h2 small { font: 0.85rem var(--font-sans); color: var(--muted-foreground) }
 
 /* Every stage is laid out on sheets. */
 .sheet {
+  --background: var(--card);
   display: grid;
   grid-template-columns: minmax(0, 1fr);
   align-content: start;
@@ -59,6 +60,11 @@ h2 small { font: 0.85rem var(--font-sans); color: var(--muted-foreground) }
 .estimate { color: var(--estimate-text); font-style: italic }
 .hatched {
   background-image: repeating-linear-gradient(135deg, var(--hatch) 0 1.5px, transparent 1.5px 6px);
+}
+
+.measured { background-color: var(--measured) }
+.apportioned {
+  background: repeating-linear-gradient(135deg, #fff6 0 1.5px, transparent 1.5px 5px) var(--apportioned);
 }
 
 .legend { display: flex; flex-wrap: wrap; gap: 0.3rem 1.2rem; padding: 0; list-style: none; font-size: 0.82rem; color: var(--muted-foreground) }

@@ -1,6 +1,7 @@
 import icons { Icon }
 import widgets/tabs
 import ./views/areas { AreasStage }
+import ./views/carrying { CarryingStage }
 import ./views/history { HistoryStage }
 import ./views/records { RecordsStage }
 import ./views/stages { StageTabs }
@@ -22,6 +23,7 @@ view Page() {
           :records => <RecordsStage/>
           :succession => <SuccessionStage/>
           :areas => <AreasStage/>
+          :carrying => <CarryingStage/>
           :history => <HistoryStage/>
         }
       </tabs.Panel>

@@ -65,6 +65,7 @@ pub live by_season = if @is_settled {
 }
 
 pub live years = @by_season.keys().sorted()
+pub live held_back_count = @by_season.values().sum(season => season.held_back.size)
 pub live fields = history.of_fields(@farm, @by_season)
 pub live harvest_doubts = doubts.about_harvests(@farm, @by_season, @mark)
 

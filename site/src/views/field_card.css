@@ -1,8 +1,3 @@
-.measured { background-color: var(--measured) }
-.apportioned {
-  background: repeating-linear-gradient(135deg, #fff6 0 1.5px, transparent 1.5px 5px) var(--apportioned);
-}
-
 .totals { display: flex; flex-wrap: wrap; justify-content: space-between; gap: 0.5rem 1rem }
 .totals dt { display: flex; align-items: center; gap: 0.4rem; font-size: 0.82rem; color: var(--muted-foreground) }
 .totals i { width: 0.8rem; height: 0.8rem; border-radius: 3px }

@@ -5,19 +5,12 @@ import ./field_card { FieldCard }
 import ./history_table { HistoryTable, Measure }
 import ./river { RiverChart }
 import ./selection
-import ./stages { Notice, WhenConverted }
+import ./stages { WhenConverted }
 
 var measure = Measure.yield
 
 pub view HistoryStage() {
-  live held_back = state.by_season.values().sum(season => season.held_back.size)
-
   <WhenConverted>
-    if @held_back > 0 {
-      <Notice tone="warning">
-        "The figures leave out {@held_back.with_noun("harvest", "harvests")} whose number meant no field at the time."
-      </Notice>
-    }
     <div class="results">
       <Comparison/>
       if selection.field is some(field) { <FieldCard field={field}/> }

@@ -59,7 +59,7 @@ test "the history says which harvests it leaves out" {
   )
   expect tab.texts(css(".alert span")) == [
     "The figures leave out 1 line of harvests that can't be read.",
-    "The figures leave out 1 harvest whose number meant no field at the time.",
+    "No field gets 1 harvest whose number wasn't in use on the day.",
   ]
 }
 

@@ -1,7 +1,7 @@
 .stages { display: flex; gap: 0.4rem; border: 0; box-shadow: none; overflow-x: auto }
 
 .stages :global([role="tab"]) {
-  flex: 1 0 auto;
+  flex: 1 0 12rem;
   justify-content: start;
   height: auto;
   margin: 0;

@@ -7,6 +7,7 @@ pub table Stage | title: Str {
   records       | "Records"
   succession    | "Succession"
   areas         | "Areas"
+  carrying      | "Carry forward"
   history       | "History"
 }
 
@@ -54,6 +55,7 @@ fn status_of(stage: Stage) -> Status {
   match stage {
     :succession => good("{state.reused_numbers.size.with_noun("number", "numbers")} reused")
     :areas => areas_status()
+    :carrying => carrying_status()
     else => good("{state.fields.size.with_noun("field", "fields")} today")
   }
 }
@@ -64,6 +66,19 @@ fn areas_status() -> Status {
   differences = state.farm.steps.count(step => step.difference != 0)
   if differences == 0 { return good("Every hectare agrees") }
   good(differences.with_noun("survey difference", "survey differences"))
+}
+
+fn carrying_status() -> Status {
+  if state.years.is_empty() {
+    return Status { health: :waiting, text: "Waiting for harvests" }
+  }
+
+  if state.held_back_count > 0 {
+    harvests = state.held_back_count.with_noun("harvest", "harvests")
+    return Status { health: :doubtful, text: "{harvests} held back" }
+  }
+
+  good(state.years.size.with_noun("season balances", "seasons balance"))
 }
 
 fn records_status() -> Status {
@@ -106,6 +121,11 @@ pub view WhenConverted(children: view()) {
   if unreadable > 0 {
     <Notice tone="danger">
       "The figures leave out {unreadable.with_noun("line", "lines")} of harvests that can't be read."
+    </Notice>
+  }
+  if state.held_back_count > 0 {
+    <Notice tone="warning">
+      "No field gets {state.held_back_count.with_noun("harvest", "harvests")} whose number wasn't in use on the day."
     </Notice>
   }
   if state.farm.steps.is_empty() {
