@@ -1,5 +1,7 @@
 // The last stage, which compares today's fields across the seasons.
+import icons { Icon }
 import ../rules/history { Field }
+import ../rules/sheet
 import ../state
 import ./field_card { FieldCard }
 import ./history_table { HistoryTable, Measure }
@@ -19,16 +21,24 @@ pub view HistoryStage() {
   </WhenConverted>
 }
 
+fn download() {
+  text = sheet.write(state.farm.land, state.by_season, state.fields, state.first_month, state.mark)
+  Files.download(Files.from_bytes("harvest-history.csv", "text/csv", text.bytes))
+}
+
 view Comparison() {
   <section class="sheet">
     <header>
       <h2>"Today's fields, season by season"</h2>
-      <div class="segmented" role="group" aria-label="Measure">
-        for choice in Measure.all {
-          <button aria-pressed={choice == @measure} on.click={@measure = choice}>
-            {choice.unit}
-          </button>
-        }
+      <div class="row">
+        <div class="segmented" role="group" aria-label="Measure">
+          for choice in Measure.all {
+            <button aria-pressed={choice == @measure} on.click={@measure = choice}>
+              {choice.unit}
+            </button>
+          }
+        </div>
+        <button on.click={download()}><Icon name={icons.download}/>"Download CSV"</button>
       </div>
     </header>
     <HistoryTable measure={@measure}/>

@@ -84,3 +84,16 @@ test "a large estate's fields can be searched" {
   wait(1s)
   expect rows_of(tab, ".history") == ["30 | 10 | 80.0 | 80.0"]
 }
+
+test "the history can be downloaded" {
+  tab = open_small_estate("history")
+  tab.click("Download CSV")
+  [file] = tab.downloads() else panic("there's one download")
+  expect file.name == "harvest-history.csv"
+  expect file.body.utf8_lossy().lines()[1..5] == [
+    "2019/20,5,2400.000,0.000,2400.000,yes,30.0000,30.0000,80.00",
+    "2019/20,7,8400.000,3600.000,4800.000,yes,100.0000,100.0000,84.00",
+    "2019/20,12,3500.000,3500.000,0.000,no,50.0000,50.0000,70.00",
+    "2019/20,retired land,800.000,0.000,800.000,yes,,,",
+  ]
+}

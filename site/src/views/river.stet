@@ -52,6 +52,7 @@ view Days(layout: River) {
   }
 }
 
+// A click is a shortcut. The keyboard picks a plot by its number and a date.
 view PlotBand(layout: River, band: Band, is_faded: Bool, is_picked: Bool, on.pick) {
   plot = state.farm.land.plots.get(band.plot) else return
 
@@ -60,6 +61,7 @@ view PlotBand(layout: River, band: Band, is_faded: Bool, is_picked: Bool, on.pic
     class.retired={plot.is_retired()}
     class.faded={is_faded}
     class.picked={is_picked}
+    role="presentation"
     on.click={on.pick()}
   >
     <path d={paths.of_band(layout, band)}/>

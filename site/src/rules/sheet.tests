@@ -1,0 +1,27 @@
+import ./helpers { estate_from, harvests_from }
+
+fn sheet_with(mark: DecimalMark) -> List<Text> {
+  estate = estate_from([
+    "2019-01-01 survey 1.5 at 100 ha",
+    "2020-01-01 retire 25 ha from 1.5",
+    "2021-01-01 add 5 ha to 1.5",
+  ])
+  cuts = harvests_from(["2021-06-01 1.5 4000", "2019-06-01 1.5 8000.004", "2019-06-01 9 7"])
+  by_season = seasons.convert(estate.land, cuts, 4)
+  text = write(estate.land, by_season, history.of_fields(estate, by_season), 4, mark)
+  text.lines()[1..].map(line => Text(line))
+}
+
+test "the sheet has every kilogram, and says which figures are estimates" {
+  expect sheet_with(:point) == [
+    "2019/20,1.5,6000.003,0.000,6000.003,yes,80.0000,75.0000,80.00",
+    "2019/20,retired land,2000.001,0.000,2000.001,yes,,,",
+    "2019/20,held back,7.000,7.000,0.000,no,,,",
+    "2021/22,1.5,4000.000,4000.000,0.000,no,80.0000,80.0000,50.00",
+  ]
+}
+
+test "decimal commas go in the figures, but not in a field's number" {
+  expect csv.rows(sheet_with(:comma)[0], ';')[0]
+    == ["2019/20", "1.5", "6000,003", "0,000", "6000,003", "yes", "80,0000", "75,0000", "80,00"]
+}
