@@ -24,7 +24,8 @@ h2 small { font: 0.85rem var(--font-sans); color: var(--muted-foreground) }
 .page { max-width: 88rem; margin: auto; padding: 1.1rem clamp(0.75rem, 2.5vw, 2rem) 3rem }
 .page, main { display: grid; grid-template-columns: minmax(0, 1fr); gap: 1rem }
 
-.masthead { display: flex; align-items: center; gap: 0.8rem }
+.masthead { display: flex; flex-wrap: wrap; align-items: center; gap: 0.8rem }
+.masthead hgroup { flex: 1 1 16rem }
 .masthead > svg {
   flex: none;
   width: 2.9rem;

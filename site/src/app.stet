@@ -1,10 +1,13 @@
 import icons { Icon }
+import widgets/dialog
 import widgets/tabs
+import widgets/toasts
 import ./views/areas { AreasStage }
 import ./views/carrying { CarryingStage }
 import ./views/history { HistoryStage }
 import ./views/records { RecordsStage }
 import ./views/stages { StageTabs }
+import ./views/start_over { StartOver }
 import ./views/succession { SuccessionStage }
 
 view Page() {
@@ -15,6 +18,7 @@ view Page() {
         <h1>"Harvest History on New Fields"</h1>
         <p>"Years of cane harvests, carried through every split, merger and renumbering."</p>
       </hgroup>
+      <StartOver/>
     </header>
     <main>
       <StageTabs/>
@@ -28,5 +32,7 @@ view Page() {
         }
       </tabs.Panel>
     </main>
+    <dialog.ConfirmDialog/>
+    <toasts.ToastList/>
   </div>
 }

@@ -37,6 +37,14 @@ pub live mark = @saved.value.mark
 pub live first_month = @saved.value.first_month
 pub live tolerance = @saved.value.tolerance
 
+pub live is_example = @notes_text == example_notes and @harvests_text == example_harvests
+pub live is_empty = @notes_text.is_blank() and @harvests_text.is_blank()
+
+pub fn show_example() { @saved.set(example) }
+
+// The settings are kept, since they belong to the reader more than to the estate.
+pub fn clear() { @saved.change(it => (it.notes, it.harvests) = ("", "")) }
+
 pub fn set_notes(text: Str) { @saved.change(it => it.notes = text) }
 pub fn set_harvests(text: Str) { @saved.change(it => it.harvests = text) }
 pub fn set_mark(chosen: DecimalMark) { @saved.change(it => it.mark = chosen) }

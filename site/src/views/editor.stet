@@ -1,6 +1,10 @@
 // A box to paste lines into, with what's wrong with them below it.
+import icons { Icon }
+import uploads
 import extra/code_view { CodeField, Mark }
+import widgets/dialog
 import ../rules/reading { Problem }
+import ./text_files
 
 // A paste in the wrong box can make thousands of problems, and the first few say why.
 const max_listed = 20
@@ -18,7 +22,7 @@ pub view Editor(
 ) {
   var draft = Text(text)
 
-  // The text also changes when a file is opened, or when another tab edits it.
+  // The text also changes when the estate is cleared, or when another tab edits it.
   task follow_text {
     restart on text
 
@@ -31,6 +35,16 @@ pub view Editor(
     if @draft != text { on.edit(@draft) }
   }
 
+  action open(files: List<File>) {
+    skip if running
+
+    opened = await text_files.read_all(files) else return
+    if @draft.is_blank()
+        or await dialog.confirm("Replace what's in “{title}”?", accept: "Replace") {
+      @draft = opened
+    }
+  }
+
   fn go_to_line(line: Int) {
     Window.focus(id)
     Window.place_caret(id, @draft.split_text("\n").chunks(line).list()[0].join("\n"))
@@ -39,15 +53,35 @@ pub view Editor(
   <section class="sheet editor" aria-label="{title} box">
     <header>
       <h2>{title} " " <small>{summary}</small></h2>
+      <div class="row">
+        <uploads.FileButton
+          class="small ghost"
+          aria-label="Open {title}"
+          accept=".csv,.tsv,.txt"
+          on.files={open(value)}
+        >
+          <Icon name={icons.folder_open}/>"Open"
+        </uploads.FileButton>
+        <button
+          class="small ghost"
+          aria-label="Save {title}"
+          disabled={@draft.is_blank()}
+          on.click={text_files.download(@draft, "{id}.txt")}
+        >
+          <Icon name={icons.download}/>"Save"
+        </button>
+      </div>
     </header>
-    <CodeField
-      id={id}
-      aria-label={title}
-      placeholder={placeholder}
-      indent="\t"
-      marks={marks_for(text, errors)}
-      value={edit @draft}
-    />
+    <uploads.DropZone on.files={open(value)}>
+      <CodeField
+        id={id}
+        aria-label={title}
+        placeholder={placeholder}
+        indent="\t"
+        marks={marks_for(text, errors)}
+        value={edit @draft}
+      />
+    </uploads.DropZone>
     <Problems problems={errors} tone="danger" on.pick={go_to_line(value)}/>
     <Problems problems={warnings} tone="warning" on.pick={go_to_line(value)}/>
     children()

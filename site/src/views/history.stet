@@ -8,6 +8,7 @@ import ./history_table { HistoryTable, Measure }
 import ./river { RiverChart }
 import ./selection
 import ./stages { WhenConverted }
+import ./text_files
 
 var measure = Measure.yield
 
@@ -23,7 +24,7 @@ pub view HistoryStage() {
 
 fn download() {
   text = sheet.write(state.farm.land, state.by_season, state.fields, state.first_month, state.mark)
-  Files.download(Files.from_bytes("harvest-history.csv", "text/csv", text.bytes))
+  text_files.download(text, "harvest-history.csv")
 }
 
 view Comparison() {
