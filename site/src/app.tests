@@ -1,4 +1,4 @@
-import test_tabs { css, open_tab }
+import test_tabs { BrowserTab, css, open_tab }
 import ./views/helpers { go_to, open_with, rows_of, status_of }
 
 with test_tabs
@@ -76,4 +76,33 @@ test "no stage is wider than a phone" {
 test "clicking and typing at random doesn't break the page" {
   set_time_limit(120s)
   open_tab("/").run_random_steps(80)
+}
+
+// Each year, twenty of the 300 fields give a hectare to a neighbour, and twenty pairs swap numbers.
+fn open_large_estate(stage: Str) -> BrowserTab {
+  var notes = List.filled_by(300, at => "2010-01-01 survey {at + 1} at {30 + at % 23} ha")
+  var harvests = List<Text>()
+  for year in 2010..2025 {
+    for turn in 0..20 {
+      number = (year * 37 + turn * 15) % 298 + 1
+      notes.push("{year}-02-01 move 1 ha from {number} to {number + 1}")
+      notes.push("{year}-03-01 renumber {number} as {number + 2}, {number + 2} as {number}")
+    }
+
+    for number in 1..=300 { harvests.push("{year}-06-01;{number};{3000 + number}.001") }
+  }
+
+  open_with(notes.map(line => line[..]), harvests.map(line => line[..]), stage: stage)
+}
+
+test "fifteen seasons of a large estate balance" {
+  set_time_limit(120s)
+  tab = open_large_estate("carrying")
+  expect status_of(tab, "history") == "300 fields today"
+  expect tab.texts(css(".balances td:nth-child(3)")) == List.filled(15, Text("945,150.300"))
+  expect tab.texts(css(".balances .badge")) == List.filled(15, Text("0 kg"))
+  go_to(tab, "succession")
+  expect tab.is_checked("Only related fields")
+  tab.click("Only related fields")
+  expect tab.count(css(".band")) == 1_500
 }

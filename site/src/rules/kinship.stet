@@ -17,20 +17,27 @@ pub fn Kinship.new(land: Succession) -> Kinship {
   Kinship { parents, children: land.plots.map(plot => plot.heirs().map(heir => heir.plot)) }
 }
 
-// The next three include the plot itself, and are in the order of the succession.
+// These lists include the plot itself, and are in the order of the succession.
 pub fn Kinship.ancestors(self, plot: Size) -> List<Size> {
-  reachable(plot, at => @parents[at].map(parent => parent.plot))
+  reachable([plot], at => @parents[at].map(parent => parent.plot))
 }
 
-pub fn Kinship.descendants(self, plot: Size) -> List<Size> { reachable(plot, at => @children[at]) }
+pub fn Kinship.descendants(self, plot: Size) -> List<Size> {
+  reachable([plot], at => @children[at])
+}
+
+// The plot's descendants, and everything that went into them.
+pub fn Kinship.close_relatives(self, plot: Size) -> List<Size> {
+  reachable(@descendants(plot), at => @parents[at].map(parent => parent.plot))
+}
 
 // Every plot that's tied to this one by any chain of changes.
 pub fn Kinship.family(self, plot: Size) -> List<Size> {
-  reachable(plot, at => @parents[at].map(parent => parent.plot) + @children[at])
+  reachable([plot], at => @parents[at].map(parent => parent.plot) + @children[at])
 }
 
-fn reachable(start: Size, neighbours: fn(Size) -> List<Size>) -> List<Size> {
-  var found = Set.of([start]), waiting: List<Size> = [start]
+fn reachable(starts: [Size], neighbours: fn(Size) -> List<Size>) -> List<Size> {
+  var found = Set.of(starts), waiting: List<Size> = starts
   while waiting.pop() is some(plot) {
     for neighbour in neighbours(plot) {
       if found.add(neighbour) { waiting.push(neighbour) }

@@ -16,6 +16,7 @@ test "relatives are found in both directions" {
   kinship = Kinship(land())
   expect kinship.ancestors(5) == [0, 1, 4, 5]
   expect kinship.descendants(0) == [0, 3, 4, 5]
+  expect kinship.close_relatives(1) == [0, 1, 4, 5]
   expect kinship.family(3) == [0, 1, 3, 4, 5]
   expect kinship.main_line(5) == [1, 5]
 }

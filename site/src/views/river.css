@@ -11,8 +11,10 @@ svg { display: block; width: 100%; max-height: 85vh; padding-bottom: 2rem; font-
 .ground-7 { --hue: 40 }
 .ground-8 { --hue: 345 }
 
-path { fill: light-dark(oklch(0.81 0.105 var(--hue)), oklch(0.48 0.09 var(--hue))) }
-.ribbon { opacity: 0.6 }
+path { --ground: light-dark(oklch(0.81 0.105 var(--hue)), oklch(0.48 0.09 var(--hue))); fill: var(--ground) }
+
+/* The stroke keeps a sliver of ground in sight. */
+.ribbon { opacity: 0.6; stroke: var(--ground); stroke-width: 0.8 }
 .retired path { fill: var(--accent) }
 .retired text { paint-order: stroke; stroke: var(--card); stroke-width: 4px }
 .picked path { stroke: var(--foreground); stroke-width: 1.8 }

@@ -10,6 +10,10 @@ import ./river { RiverChart }
 import ./shown
 import ./stages { WhenSurveyed }
 
+// A larger estate is too fine to read all at once, so its drawing starts with one field's
+// relatives.
+const max_legible_plots = 80
+
 pub view SuccessionStage() {
   // Positions shift when another tab edits the records, so what was picked starts over.
   <WhenSurveyed><Explorer key="{state.farm.steps.size} {state.notes_text}"/></WhenSurveyed>
@@ -25,15 +29,10 @@ view Explorer() {
   var typed = state.farm.land.plots[first_pick()].number else ""
   var day: Date? = state.farm.land.plots[first_pick()].since
   var clicked: Size? = none
-  var is_family_only = false
+  var is_narrowed = state.farm.land.plots.size > max_legible_plots
 
   live number = field_number.read(@typed.trim())
   live picked = @clicked else look_up(@number, @day)
-  live plots = if @is_family_only and @picked is some(plot) {
-    state.kin.family(plot)
-  } else {
-    state.farm.land.plots_where(_ => true)
-  }
 
   fn pick(plot: Size) {
     @clicked = plot
@@ -58,7 +57,7 @@ view Explorer() {
       } else if @number is some(known) and @day is some(date) {
         <p>"{doubts.absence(state.farm.land, known, date)}."</p>
       } else {
-        <p class="muted">"Give a field's number and a date, or click on a band below."</p>
+        <p class="muted">"Give a field's number and a date."</p>
       }
     </div>
   </section>
@@ -68,10 +67,28 @@ view Explorer() {
         "The succession of fields "
         <small>"Bands are as thick as their hectares. Click one to follow its ground."</small>
       </h2>
-      <label><input type="checkbox" checked={edit @is_family_only}/>"Only related fields"</label>
+      <label><input type="checkbox" checked={edit @is_narrowed}/>"Only related fields"</label>
     </header>
-    <RiverChart label="Succession" plots={@plots} picked={@picked} on.pick={pick(value)}/>
+    if plots_to_draw(@picked, @is_narrowed) is some(plots) {
+      <RiverChart
+        key={plots.size}
+        label="Succession"
+        plots={plots}
+        picked={@picked}
+        on.pick={pick(value)}
+      />
+    } else {
+      <p class="muted">"Find a field above to see the ones that it's related to."</p>
+    }
   </section>
+}
+
+fn plots_to_draw(picked: Size?, is_narrowed: Bool) -> List<Size>? {
+  if is_narrowed {
+    state.kin.close_relatives(try picked)
+  } else {
+    state.farm.land.plots_where(_ => true)
+  }
 }
 
 fn look_up(number: Text?, day: Date?) -> Size? { state.farm.land.plot_on(try number, try day) }

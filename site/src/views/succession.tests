@@ -37,7 +37,9 @@ test "clicking a band asks about it, until the question is changed" {
   tab.type("Field", "007")
   expect tab.texts(css(".answer h2")) == ["Field 7 40 ha"]
   tab.type("Field", "")
-  expect tab.is_visible("Give a field's number and a date, or click on a band below.")
+  expect tab.is_visible("Give a field's number and a date.")
+  expect tab.is_visible("Find a field above to see the ones that it's related to.")
+  tab.click("Only related fields")
   tab.click(css(".band text", text: "Retired 10 ha"))
   expect tab.texts(css(".story > div")) == ["2022-02-01 10 ha of 5 retired"]
 }
