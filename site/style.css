@@ -6,6 +6,7 @@
   --font-heading: "Iowan Old Style", "Palatino Linotype", Palatino, Georgia, "Liberation Serif", serif;
   --font-size: 14.5px;
   --radius: 8px;
+  --background: var(--card);
   --paper: light-dark(#f7f4ea, #171814);
   --measured: light-dark(#3c7d47, #6fb878);
   --apportioned: light-dark(#d9962b, #e0a648);
@@ -40,7 +41,6 @@ h2 small { font: 0.85rem var(--font-sans); color: var(--muted-foreground) }
 
 /* Every stage is laid out on sheets. */
 .sheet {
-  --background: var(--card);
   display: grid;
   grid-template-columns: minmax(0, 1fr);
   align-content: start;
@@ -53,7 +53,8 @@ h2 small { font: 0.85rem var(--font-sans); color: var(--muted-foreground) }
 .sheet :is(p, h2, h3), .sheet > * { margin-block: 0 }
 .sheet > header { display: flex; flex-wrap: wrap; align-items: center; justify-content: space-between; gap: 0.5rem 1rem }
 
-.alert { display: flex; flex-wrap: wrap; align-items: center; justify-content: space-between; gap: 0.5rem 1rem }
+.alert { display: flex; flex-wrap: wrap; align-items: center; justify-content: space-between; gap: 0.5rem 1rem; margin: 0 }
+.alert button { background: var(--card) }
 
 [role="tabpanel"] { display: grid; grid-template-columns: minmax(0, 1fr); gap: 1rem; padding: 0; margin: 0 }
 

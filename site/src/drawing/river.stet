@@ -6,7 +6,6 @@ import ../rules/kinship { Kinship }
 
 // These are in the drawing's own units, which are about a pixel.
 pub const header_height = 30.0
-const least_width = 1140.0
 const least_column_width = 130.0
 const bend_width = 48.0
 const usual_thickness = 30.0
@@ -22,10 +21,17 @@ pub data Ribbon { from: Size, to: Size, column: Size, start: Span, end: Span }
 
 pub data Span { top: F64, thickness: F64 }
 
-pub data River { days: List<Date>, bands: List<Band>, ribbons: List<Ribbon>, height: F64 }
+// `room` is the width to fill. A river that needs more is drawn wider, and then scaled down.
+pub data River {
+  days: List<Date>,
+  bands: List<Band>,
+  ribbons: List<Ribbon>,
+  room: F64,
+  height: F64,
+}
 
 pub fn River.column_width(self) -> F64 {
-  max(least_column_width, (least_width + bend_width) / F64(max(@days.size, 1)))
+  max(least_column_width, (@room + bend_width) / F64(max(@days.size, 1)))
 }
 
 // A column begins with a bend, where bands shift and ground changes hands, and then runs straight.
@@ -36,7 +42,7 @@ pub fn River.straight_at(self, column: Int) -> F64 { F64(column) * @column_width
 pub fn River.width(self) -> F64 { @bend_at(max(@days.size, 1)) }
 
 // `plots` has to include all the ancestors of each plot that's in it.
-pub fn lay_out(estate: Estate, kinship: Kinship, plots: [Size]) -> River {
+pub fn lay_out(estate: Estate, kinship: Kinship, plots: [Size], room: F64) -> River {
   (days, firsts) = columns_of(estate, Set.of(plots))
   total_area = plots.sum(plot => estate.land.plots[plot].area)
   scale = usual_thickness * F64(plots.size) / F64(max(total_area, 1))
@@ -60,6 +66,7 @@ pub fn lay_out(estate: Estate, kinship: Kinship, plots: [Size]) -> River {
     days,
     bands: bands.values(),
     ribbons: ribbons_between(estate, kinship, bands),
+    room,
     height: top,
   }
 }

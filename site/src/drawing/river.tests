@@ -3,7 +3,7 @@ import ./paths
 
 fn river_of(notes: [Str]) -> River {
   estate = estate_from(["2015-01-01 survey 1 at 100 ha", "2015-01-01 survey 2 at 50 ha"] + notes)
-  lay_out(estate, Kinship(estate.land), estate.land.plots_where(_ => true))
+  lay_out(estate, Kinship(estate.land), estate.land.plots_where(_ => true), 1140.0)
 }
 
 fn band_of(river: River, plot: Size) -> Band {
@@ -45,7 +45,7 @@ test "bands never overlap, in a whole estate or in one plot's ancestry" (
   kinship = Kinship(estate.land)
   last = estate.land.plots.size - 1
   for plots in [estate.land.plots_where(_ => true), kinship.ancestors(last)] {
-    river = lay_out(estate, kinship, plots)
+    river = lay_out(estate, kinship, plots, 1140.0)
     expect river.bands.map(band => band.plot).sorted() == plots
     for column in 0..river.days.size { check_column(river, column) }
   }

@@ -1,4 +1,4 @@
-.editor { --code-min-height: 24rem; --code-max-height: 24rem }
+.editor { --code-min-height: 13rem; --code-max-height: min(27rem, 48vh) }
 
 .problems { display: grid; gap: 0.35rem; margin: 0; padding: 0.6rem 0.8rem; border-radius: var(--radius); list-style: none }
 .problems.danger { background: var(--destructive-soft) }

@@ -25,4 +25,4 @@
 .sources h3 { font-size: 1.05rem }
 .sources ul { max-height: 12rem; margin: 0; padding: 0; overflow-y: auto; list-style: none }
 .sources li { display: flex; justify-content: space-between; gap: 0.8rem; margin: 0; padding: 0.3rem 2px 0.3rem 0; border-top: 1px solid var(--border) }
-.sources b { white-space: nowrap }
+.sources :is(b, small) { white-space: nowrap }

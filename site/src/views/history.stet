@@ -7,6 +7,7 @@ import ./field_card { FieldCard }
 import ./history_table { HistoryTable, Measure }
 import ./river { RiverChart }
 import ./selection
+import ./shown
 import ./stages { WhenConverted }
 import ./text_files
 
@@ -27,10 +28,15 @@ fn download() {
   text_files.download(text, "harvest-history.csv")
 }
 
+fn span_of(years: [Int]) -> Text {
+  if years.size < 2 { return "" }
+  "{shown.season(years[0])} to {shown.season(years[years.size - 1])}"
+}
+
 view Comparison() {
   <section class="sheet">
     <header>
-      <h2>"Today's fields, season by season"</h2>
+      <h2>"Today's fields " <small>{span_of(state.years)}</small></h2>
       <div class="row">
         <div class="segmented" role="group" aria-label="Measure">
           for choice in Measure.all {

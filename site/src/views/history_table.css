@@ -1,3 +1,4 @@
+.history { max-height: max(30rem, 70vh) }
 .history :global(:is(th, td)) { padding-inline: 0.45rem }
 .history :global(th) { font-size: 0.8rem }
 .history :global(td.season) { padding: 1px }

@@ -92,7 +92,7 @@ pub view HistoryTable(measure: Measure) {
   if is_long { <data_table.Footer table={@table}/> }
   <ul class="legend">
     <li><i class="ramp"></i>"Low to high yield"</li>
-    <li><i class="hatched"></i>"≈ Estimate: some of it passed through a split"</li>
+    <li><i class="hatched"></i>"≈ Estimate, carried through a split"</li>
     <li>"* Only part of the ground has a record"</li>
     <li>"– No record"</li>
   </ul>

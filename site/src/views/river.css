@@ -1,5 +1,5 @@
 /* The padding keeps the zoom buttons off the last band. */
-svg { display: block; width: 100%; max-height: 85vh; padding-bottom: 2rem; font-size: 12px }
+svg { display: block; width: 100%; max-height: 85vh; padding-bottom: 2.5rem; font-size: 12px }
 
 .ground-0 { --hue: 125 }
 .ground-1 { --hue: 200 }

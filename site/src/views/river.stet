@@ -9,7 +9,9 @@ const colour_count = 9
 
 // If a plot is `picked`, the ground that it shares nothing with is faded.
 pub view RiverChart(label: Str, plots: List<Size>, picked: Size? = none, on.pick: Size) {
-  live layout = river.lay_out(state.farm, state.kin, plots)
+  var room = F64((Window.size().0 - 60).clamp(300, 1140))
+
+  live layout = river.lay_out(state.farm, state.kin, plots, @room)
   live related = Set.of(relatives_of(picked) else plots)
 
   width = @layout.width()

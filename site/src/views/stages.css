@@ -26,3 +26,14 @@
 .stage[data-health="good"] :global(svg) { color: var(--success) }
 .stage[data-health="doubtful"] :global(svg), .stage[data-health="doubtful"] small { color: var(--warning) }
 .stage[data-health="broken"] :global(svg), .stage[data-health="broken"] small { color: var(--destructive) }
+
+@media (width < 66rem) {
+  .stages { gap: 0.25rem }
+  .stages :global([role="tab"]) { flex: 1 1 auto; justify-content: center; padding: 0.5rem 0.3rem; white-space: normal }
+  .stage { grid-template-columns: auto; justify-items: center; gap: 0.15rem; text-align: center }
+}
+
+@media (width < 44rem) {
+  .stage { font-size: 0.75rem }
+  .stage small { display: none }
+}
