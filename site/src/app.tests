@@ -1,5 +1,5 @@
 import test_tabs { BrowserTab, css, open_tab }
-import ./views/helpers { go_to, open_with, rows_of, status_of }
+import ./views/helpers { go_to, open_records, open_with, rows_of, status_of }
 
 with test_tabs
 
@@ -105,4 +105,26 @@ test "fifteen seasons of a large estate balance" {
   expect tab.is_checked("Only related fields")
   tab.click("Only related fields")
   expect tab.count(css(".band")) == 1_500
+}
+
+test "a stage that's open follows another tab's edits" {
+  stage = each("succession", "areas", "carrying", "history")
+  reader = open_tab("/")
+  go_to(reader, stage)
+  writer = open_records()
+  writer.type("Field notes", survey)
+  expect status_of(reader, "history") == "1 field today"
+  writer.click("Clear")
+  writer.click("Discard")
+  expect reader.is_visible("There are no fields yet. Begin with a survey of each one.")
+  writer.click("Show the example")
+  expect status_of(reader, "history") == "9 fields today" and reader.count(css(".sheet")) >= 2
+}
+
+test "the history follows the estate's decimal mark" {
+  tab = open_with(["2019-01-01 survey 1 at 12,5 ha"], ["2019-06-01;1;1.020"])
+  tab.click("Read them that way")
+  go_to(tab, "history")
+  expect rows_of(tab, ".history") == ["1 | 12,5 | 81,6 | 81,6"]
+  expect tab.texts(css(".totals dd")) == ["1.020 t 100%", "0 t 0%"]
 }

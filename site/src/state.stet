@@ -1,5 +1,6 @@
 // What the agronomist has entered, and all that follows from it. Only the entries are stored.
 import json { Json }
+import locale
 import storage
 import time { Month }
 import ./rules/doubts
@@ -75,6 +76,10 @@ pub live by_season = if @is_settled {
 pub live years = @by_season.keys().sorted()
 pub live held_back_count = @by_season.values().sum(season => season.held_back.size)
 pub live fields = history.of_fields(@farm, @by_season)
+
+var today = locale.local_date(Clock.now()) else time.date(Clock.now())
+
+pub live note_doubts = doubts.about_notes(@farm, @today, @mark)
 pub live harvest_doubts = doubts.about_harvests(@farm, @by_season, @mark)
 
 // Whether fewer lines would be unreadable with the other decimal mark.

@@ -1,4 +1,4 @@
-// Puts into words the notes that were refused, and the harvests that deserve a second look.
+// Puts into words the notes that were refused, and the lines that deserve a second look.
 import time { Date }
 import ./estate { Estate, Refused }
 import ./figures { DecimalMark, hectares, tonnes }
@@ -37,6 +37,27 @@ pub fn absence(land: Succession, number: Str, day: Date) -> Text {
   }
 
   "No field is numbered {number} on {day}{hint}"
+}
+
+pub fn about_notes(estate: Estate, today: Date, mark: DecimalMark) -> List<Problem> {
+  var doubts = List<Problem>()
+  for step in estate.steps {
+    line = step.note.line
+    if step.note.day > today {
+      doubts.push(Problem {
+        line,
+        message: "This date is still to come, but the note counts as done.",
+      })
+    }
+
+    // A resurvey has no tolerance to keep to, so a slip in one would otherwise go unnoticed.
+    if step.note.change is :resurvey(_) and step.difference.abs() > step.area_before / 10 {
+      message = "That's over a tenth away from the {hectares(step.area_before, mark)} on record."
+      doubts.push(Problem { line, message })
+    }
+  }
+
+  doubts.sorted_by(problem => problem.line)
 }
 
 pub fn about_harvests(

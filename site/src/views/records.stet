@@ -21,7 +21,7 @@ pub view RecordsStage() {
       placeholder={"2019-01-15 survey 12 at 64 ha\n2021-02-20 split 12 into 12A 38 ha, 12B 26 ha"}
       text={state.notes_text}
       errors={state.note_problems}
-      warnings={[]}
+      warnings={state.note_doubts}
       on.edit={state.set_notes(value)}
     >
       <NoteGuide/>

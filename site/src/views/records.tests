@@ -1,6 +1,6 @@
 import test_tabs { css }
 import ../rules/notes
-import ./helpers { go_to, open_records, open_with }
+import ./helpers { go_to, open_records, open_with, status_of }
 
 with test_tabs
 
@@ -62,4 +62,19 @@ test "what's entered outlasts a reload, and two tabs don't undo each other's edi
   go_to(second, "records")
   expect second.value("Field notes") == "{survey} # checked"
   expect second.value("Harvests") == "2019-06-01 1 800"
+}
+
+test "a note in the future, or a resurvey that's far out, is followed but questioned" {
+  notes = [
+    survey,
+    "2091-01-01 renumber 1 as 2",
+    "2020-01-01 resurvey 1 at 11 ha",
+    "2021-01-01 resurvey 1 at 110 ha",
+  ]
+  tab = open_with(notes, [])
+  expect tab.texts(css(".problems li")) == [
+    "Line 2 This date is still to come, but the note counts as done.",
+    "Line 4 That's over a tenth away from the 11 ha on record.",
+  ]
+  expect status_of(tab, "records") == "2 things to check"
 }

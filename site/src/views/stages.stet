@@ -83,7 +83,7 @@ fn carrying_status() -> Status {
 
 fn records_status() -> Status {
   mistakes = state.note_problems.size + state.logbook.problems.size
-  doubts = state.harvest_doubts.size
+  doubts = state.note_doubts.size + state.harvest_doubts.size
   if mistakes > 0 {
     return Status { health: :broken, text: "{mistakes.with_noun("line", "lines")} to mend" }
   }
