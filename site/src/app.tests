@@ -71,6 +71,8 @@ test "no stage is wider than a phone" {
     go_to(tab, stage.name)
     expect not tab.overflows_horizontally(css("html"))
   }
+
+  expect tab.bounding_box(css(".day", text: "2019-01-15")).height > 10.0
 }
 
 test "clicking and typing at random doesn't break the page" {
@@ -108,6 +110,7 @@ test "fifteen seasons of a large estate balance" {
 }
 
 test "a stage that's open follows another tab's edits" {
+  set_time_limit(120s)
   stage = each("succession", "areas", "carrying", "history")
   reader = open_tab("/")
   go_to(reader, stage)

@@ -7,10 +7,20 @@ import ./shown
 
 const colour_count = 9
 
+var window_width = Window.size().0
+
+task follow_window {
+  loop {
+    await Window.wait_for(["resize"])
+    @window_width = Window.size().0
+  }
+}
+
+// On a narrow screen the columns close up, so that the labels needn't shrink as much.
+live room = F64((@window_width - 60).clamp(300, 1140))
+
 // If a plot is `picked`, the ground that it shares nothing with is faded.
 pub view RiverChart(label: Str, plots: List<Size>, picked: Size? = none, on.pick: Size) {
-  var room = F64((Window.size().0 - 60).clamp(300, 1140))
-
   live layout = river.lay_out(state.farm, state.kin, plots, @room)
   live related = Set.of(relatives_of(picked) else plots)
 
