@@ -39,6 +39,12 @@ pub fn read(text: Str, mark: DecimalMark) -> Logbook {
 }
 
 fn read_row(line: Int, cells: [Text], columns: Columns, mark: DecimalMark) -> Harvest {
+  if not cells.any(cell => has_digit(cell)) {
+    fail Unreadable {
+      message: "If these are headings, they need just one each of “date”, “field”, and “tonnes” or “kg”.",
+    }
+  }
+
   // An extra cell may be the second half of a weight such as 3,850, so it isn't ignored.
   if cells.find_last_where(cell => not cell.is_empty()) is some(last) and last >= columns.count {
     fail Unreadable {
@@ -81,8 +87,9 @@ const tonne_words: [Str] = ["tonnes", "tons", "tonnage", "toneladas", "ton", "t"
 const kilo_words: [Str] = ["kg", "kilograms", "kilos", "quilos"]
 
 fn read_heading(cells: [Text]) -> Columns? {
-  if cells.any(cell => figures.read_date(cell) is not none) { return none }
-  titles = cells.map(cell => words_in(cell))
+  // A cell with a digit names no column, or a row such as "dia 5; talhão 12; 300 t" would be
+  // skipped.
+  titles = cells.map(cell => if has_digit(cell) { [] } else { words_in(cell) })
   weight = try only_column(titles, tonne_words + kilo_words)
   Columns {
     date: try only_column(titles, date_words),
@@ -93,13 +100,15 @@ fn read_heading(cells: [Text]) -> Columns? {
   }
 }
 
+fn has_digit(cell: Str) -> Bool { cell.bytes.any(byte => byte.is_digit()) }
+
 const not_letters = ascii_set_where(c => c is not 'a'..='z')
 
 fn words_in(title: Str) -> List<Text> {
   text_search.fold(title).split_in(not_letters).map(word => Text(word))
 }
 
-// A title such as "t/ha", "ATR kg/t" or "field area" has one of the words, but is about something
+// A title such as "t/ha", "sugar kg/t" or "field area" has one of the words, but is about something
 // else.
 const other_subjects: [Str] = ["ha", "hectare", "hectares", "area", "atr"]
 
@@ -107,6 +116,7 @@ fn only_column(titles: [List<Text>], names: [Str]) -> Size? {
   var found = List<Size>()
   for at, title in titles {
     if title.any(word => other_subjects.has(word)) { continue }
+    if title.has("kg") and title.has("t") { continue }
     if title.any(word => names.has(word)) { found.push(at) }
   }
 

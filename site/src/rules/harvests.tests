@@ -55,3 +55,13 @@ test "no dated row is dropped without a word" (rest: Text) {
   logbook = read("2021-08-31;{rest.replace("\n", "")}", :point)
   expect logbook.harvests.size + logbook.problems.size == 1
 }
+
+test "a garbled record isn't taken for a row of headings" {
+  expect problems("dia 5; talhão 12; 300 t").size == 1
+}
+
+test "a rate isn't taken for the weight" {
+  expect problems("date;field;weight;sugar kg/t") == [
+    "1: If these are headings, they need just one each of “date”, “field”, and “tonnes” or “kg”.",
+  ]
+}

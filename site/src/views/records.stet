@@ -102,7 +102,7 @@ view HarvestGuide() {
   <div class="guide">
     <p>
       "Paste rows of " <b>"date, field and tonnes"</b>
-      ", giving each field the number that it had on that date. Dates are 2021-08-31 or 31/08/2021."
+      ", giving each field the number that it had on that date. Dates are 2021-08-31 or 31/08/2021, and anything after # is a remark."
     </p>
     <p>
       "Under a row of headings, such as " <code>"data;talhão;toneladas"</code>
