@@ -58,7 +58,9 @@ fn Estate.follow(edit self, note: Note, tolerance: Tolerance) fails Refusal {
 
   for at, outline in outlines {
     number = outline.number else continue
-    @land.give_number(drawn[at], number) catch NumberInUse(_) { fail Refusal.number_in_use(number) }
+    @land.give_number(drawn[at], number) catch NumberInUse(clash) {
+      fail Refusal.number_in_use(clash.number)
+    }
   }
 
   @steps.push(step_for(@land, note, heirs.keys(), drawn, outlines))

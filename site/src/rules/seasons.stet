@@ -12,6 +12,8 @@ pub data Season { portions: List<Portion> = [], held_back: List<Harvest> = [] }
 
 // A season is known by the year that it starts in.
 pub fn season_of(day: Date, first_month: Month) -> Int {
+  claim result * 12 + first_month <= day.year * 12 + day.month < (result + 1) * 12 + first_month
+
   if day.month >= first_month { day.year } else { Int(day.year) - 1 }
 }
 
@@ -59,6 +61,11 @@ pub fn convert(land: Succession, harvests: [Harvest], first_month: Month) -> Map
 
   claim every _, season in result { is_sound(land, season) }
 
+  // No record is altered or made up on the way.
+  claim every _, season in result {
+    every portion in season.portions { harvests.has(portion.harvest) }
+  }
+
   var seasons = Map<Int, Season>()
   for at, harvest in harvests {
     invariant every year: Int {
@@ -74,6 +81,7 @@ pub fn convert(land: Succession, harvests: [Harvest], first_month: Month) -> Map
 fn Season.add(edit self, land: Succession, harvest: Harvest) {
   claim kilos_in(self) == kilos_in(old self) + harvest.kilos
   claim if is_sound(land, old self) { is_sound(land, self) }
+  claim every portion in @portions { portion.harvest == harvest or (old @portions).has(portion) }
 
   origin = land.plot_on(harvest.number, harvest.day) else {
     @held_back.push(harvest)

@@ -29,7 +29,7 @@ pub fn Plot.is_current(self) -> Bool { @ending is none and @number is not none }
 
 pub fn Plot.is_retired(self) -> Bool { @number is none }
 
-pub type NumberInUse { pub number: Text, pub by: Size }
+pub type NumberInUse { pub number: Text }
 
 pub type Succession { pub readonly plots: List<Plot> = [] }
   // Ground only passes to later plots, so it never goes round in a circle.
@@ -84,7 +84,7 @@ pub fn Succession.hand_over(edit self, plot: Size, take ending: Ending) {
 
 pub fn Succession.give_number(edit self, plot: Size, number: Str) {
   since = @plots[plot].since
-  holder = @plots.find_where(other => other.number == number and not other.has_ended_by(since))
-  if holder is some(by) { fail NumberInUse { number, by } }
+  is_in_use = @plots.any(other => other.number == number and not other.has_ended_by(since))
+  if is_in_use { fail NumberInUse { number } }
   @plots[plot].number = number
 }

@@ -31,5 +31,5 @@ test "a number means whatever ground had it that day" {
 test "a number that's in use can't be given out" {
   var land = with_12_reused()
   plot = land.draw(10, date("2023-01-01"))
-  expect land.give_number(plot, "5") fails NumberInUse { by: 1, .. }
+  expect land.give_number(plot, "5") fails NumberInUse { number: "5" }
 }
