@@ -1,4 +1,5 @@
 // A box to paste lines into, with what's wrong with them below it.
+import browser
 import icons { Icon }
 import uploads
 import extra/code_view { CodeField, Mark }
@@ -45,9 +46,15 @@ pub view Editor(
     }
   }
 
-  fn go_to_line(line: Int) {
+  action go_to_line(line: Int) {
+    restart if running
+
+    lines = @draft.split_text("\n")
     Window.focus(id)
-    Window.place_caret(id, @draft.split_text("\n").chunks(line).list()[0].join("\n"))
+    Window.place_caret(id, lines[..min(line, lines.size)].join("\n"))
+    // Taking the focus scrolls to where the caret was before, so that has to be over first.
+    await next_draw()
+    scroll_into_middle(id, F64(line) / F64(lines.size))
   }
 
   <section class="sheet editor" aria-label="{title} box">
@@ -100,6 +107,12 @@ view Problems(problems: [Problem], tone: Literal, on.pick: Int) {
     }
     if problems.size > max_listed { <li>"And {problems.size - max_listed} more."</li> }
   </ul>
+}
+
+// Placing the caret doesn't scroll. `part` is how far down the text to go, from 0 to 1.
+fn scroll_into_middle(id: Str, part: F64) {
+  box = document.get_element_by_id(id)?.closest(".code-field") else return
+  box.scroll_top = part * F64(box.scroll_height) - F64(box.client_height) / 2.0
 }
 
 fn marks_for(text: Str, problems: [Problem]) -> List<Mark> {

@@ -78,3 +78,14 @@ test "a note in the future, or a resurvey that's far out, is followed but questi
   ]
   expect status_of(tab, "records") == "2 things to check"
 }
+
+test "clicking a line's number scrolls to it, and puts the caret at its end" {
+  remarks = List.filled(100, "# Nothing yet")
+  tab = open_with(remarks + ["2019-01-01 survey 1 at 10"] + remarks, [])
+  tab.click("Line 101")
+  box = tab.bounding_box(css(".editor:first-child .code-field"))
+  text = tab.bounding_box("Field notes")
+  expect (text.y + text.height / 2.0 - box.y - box.height / 2.0).abs() < 20.0
+  for key in ["h", "a"] { tab.press(key) }
+  expect tab.count(css(".problems")) == 0
+}
