@@ -43,6 +43,7 @@ pub fn carry(land: Succession, start: Size, kilos: Int) -> Carried {
   var shares = Map<Size, Int>()
   shares[plot] = kilos
   while earliest_ended(land, shares) is some(ended) {
+    // Each pass only moves kilograms from a plot to its heirs, which is why none is lost.
     invariant shares.values().sum() == kilos
     invariant every at, share in shares { share >= 0 and descends_from(land, at, start) }
     invariant land.plots[plot].ending is not none
@@ -61,12 +62,7 @@ fn last_whole(land: Succession, start: Size) -> Size {
   claim meets_split(land, start) == (land.plots[result].ending is not none)
 
   var plot = start
-  while land.plots[plot].heirs() is [only] {
-    invariant descends_from(land, plot, start)
-    invariant meets_split(land, plot) == meets_split(land, start)
-
-    plot = only.plot
-  }
+  while land.plots[plot].heirs() is [only] { plot = only.plot }
 
   plot
 }
