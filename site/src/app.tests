@@ -131,3 +131,11 @@ test "the history follows the estate's decimal mark" {
   expect rows_of(tab, ".history") == ["1 | 12,5 | 81,6 | 81,6"]
   expect tab.texts(css(".totals dd")) == ["1.020 t 100%", "0 t 0%"]
 }
+
+test "a file that's too large to keep is refused" {
+  set_time_limit(120s)
+  tab = open_with([survey], [])
+  tab.add_file("all.csv", "text/csv", "#".repeat(2_000_001).bytes)
+  tab.drop_files("Harvests", ["all.csv"])
+  expect tab.is_visible("That's more than 2 MB.") and tab.value("Harvests") == ""
+}

@@ -52,6 +52,7 @@ pub view Editor(
     lines = @draft.split_text("\n")
     Window.focus(id)
     Window.place_caret(id, lines[..min(line, lines.size)].join("\n"))
+
     // Taking the focus scrolls to where the caret was before, so that has to be over first.
     await next_draw()
     scroll_into_middle(id, F64(line) / F64(lines.size))

@@ -45,3 +45,9 @@ test "the card moves on when the chosen field and season are edited away" {
   tab.click(css("button.field", text: "1"))
   expect tab.is_visible("No harvest has been recorded on this ground.")
 }
+
+test "a little that's apportioned isn't rounded away" {
+  notes = ["2019-01-01 survey 1 at 10 ha", "2020-01-01 retire 5 ha from 1"]
+  tab = open_with(notes, ["2019-06-01 1 2", "2020-06-01 1 400"], stage: "history")
+  expect tab.texts(css(".totals dd")) == ["400 t >99%", "≈1 t <1%"]
+}

@@ -97,3 +97,10 @@ test "the history can be downloaded" {
     "2019/20,retired land,800.000,0.000,800.000,yes,,,",
   ]
 }
+
+test "estimates are hatched, and better yields are shaded more deeply" {
+  tab = open_small_estate("history")
+  expect tab.texts(css(".figure.hatched")) == ["≈80.0", "≈0.0", "≈84.0"]
+  expect tab.attribute(css(".figure", text: "≈0.0"), "style") == "--shade: 0;"
+  expect tab.attribute(css(".figure", text: "91.0"), "style") == "--shade: 1;"
+}

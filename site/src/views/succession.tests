@@ -55,3 +55,8 @@ test "the history draws just the chosen field's ancestors" {
   tab = open_small_estate("history")
   expect tab.texts(css(".band text:not(.last)")) == ["12 100 ha", "6 60 ha", "7 100 ha", "7 40 ha"]
 }
+
+test "ground keeps its colour when its number changes" {
+  tab = open_small_estate("succession")
+  expect tab.texts(css(".band.ground-1 text:not(.last)")) == ["14 50 ha", "12 50 ha"]
+}
