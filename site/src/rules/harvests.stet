@@ -87,13 +87,18 @@ const tonne_words: [Str] = ["tonnes", "tons", "tonnage", "toneladas", "ton", "t"
 const kilo_words: [Str] = ["kg", "kilograms", "kilos", "quilos"]
 
 fn read_heading(cells: [Text]) -> Columns? {
+  if cells.any(cell => figures.read_date(cell) is not none) { return none }
+
   // A cell with a digit names no column, or a row such as "dia 5; talhão 12; 300 t" would be
   // skipped.
   titles = cells.map(cell => if has_digit(cell) { [] } else { words_in(cell) })
   weight = try only_column(titles, tonne_words + kilo_words)
+  date = try only_column(titles, date_words)
+  field = try only_column(titles, field_words)
+  if Set.of([date, field, weight]).size < 3 { return none }
   Columns {
-    date: try only_column(titles, date_words),
-    field: try only_column(titles, field_words),
+    date,
+    field,
     weight,
     unit: if titles[weight].any(word => kilo_words.has(word)) { :kilograms } else { :tonnes },
     count: cells.size,

@@ -58,6 +58,9 @@ test "no dated row is dropped without a word" (rest: Text) {
 
 test "a garbled record isn't taken for a row of headings" {
   expect problems("dia 5; talhão 12; 300 t").size == 1
+  expect problems("2021-08-31;data“field“kg").size == 1
+  expect problems("2021-08-31;date;field;kg").size == 1
+  expect problems("date field kg;").size == 1
 }
 
 test "a rate isn't taken for the weight" {
