@@ -6,7 +6,7 @@ import ../rules/estate { Step }
 import ../rules/figures
 import ../state
 import ./shown
-import ./stages { WhenSurveyed }
+import ./notices { WhenSurveyed }
 
 pub view AreasStage() {
   <WhenSurveyed>

@@ -5,7 +5,7 @@ import ../rules/seasons { Balance }
 import ../state
 import ./journeys { Journeys }
 import ./shown { Marked, Tonnes }
-import ./stages { WhenConverted }
+import ./notices { WhenConverted }
 
 pub view CarryingStage() {
   <WhenConverted>

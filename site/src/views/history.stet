@@ -8,7 +8,7 @@ import ./history_table { HistoryTable, Measure }
 import ./river { RiverChart }
 import ./selection
 import ./shown
-import ./stages { WhenConverted }
+import ./notices { WhenConverted }
 import ./text_files
 
 var measure = Measure.yield

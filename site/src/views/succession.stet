@@ -8,7 +8,7 @@ import ../rules/succession { Plot }
 import ../state
 import ./river { RiverChart }
 import ./shown
-import ./stages { WhenSurveyed }
+import ./notices { WhenSurveyed }
 
 // A larger estate is too fine to read all at once, so its drawing starts with one field's
 // relatives.
