@@ -1,0 +1,138 @@
+// Draws whole sheets of harvests, writes them out as a spreadsheet or a typist would, and pastes
+// them one below another. Nothing here is written by the page's own code.
+import sim
+import ./figures { DecimalMark }
+import ./harvests { Harvest }
+import ./helpers { date }
+
+table Separator | symbol: Str {
+  tab           | "\t"
+  semicolon     | ";"
+  comma         | ","
+  space         | " "
+}
+
+type Column = date | field | weight | extra
+
+// A sheet with no titles has no row of headings.
+data Layout { separator: Separator, columns: List<Column>, titles: List<Text>, is_in_kilos: Bool }
+
+// `harvests` is what the rows were meant to say.
+data Paste { mark: DecimalMark, lines: List<Text> = [], harvests: List<Harvest> = [] }
+
+type Kilos = Int where 0 <= it <= 1_000_000_000_000
+type Weights = List<Kilos> where 1 <= it.size <= 6
+data Sheet { separator: Separator, weights: Weights }
+type Sheets = List<Sheet> where 1 <= it.size <= 12
+
+const date_titles: [Str] = ["date", "DIA", "Data do corte", "Date/time"]
+const field_titles: [Str] = ["field", "Talhão", "Field no.", "Talhão/Gleba"]
+const tonne_titles: [Str] = ["t", "Toneladas", "Peso (t)", "Net tonnes, cane"]
+const kilo_titles: [Str] = ["kg", "Quilos", "Peso líquido (KG)"]
+const extra_titles: [Str] = ["Variedade", "t/ha", "ATR kg/t", "Field area", "loads", "Safra 2021"]
+const extra_cells: [Str] = ["RB867515", "850", "80.5", "80,5", "wet, late", "2020-01-01", "t", ""]
+const numbers: [(Str, Str)] = [("12", "12"), ("012a", "12A"), ("3-07", "3-07"), ("300", "300")]
+
+fn one_in(chances: Int) -> Bool { Sim.below(chances) == chances - 1 }
+
+// Between spaces, a cell has to be one word.
+fn Separator.one_of(self, choices: [Str]) -> Text {
+  sim.one_of(
+    choices.filter(it => self != :space or (it.words().list().size == 1 and not it.has(',')))
+  )
+}
+
+fn draw_layout(separator: Separator) -> Layout {
+  var columns = List<Column>()
+  for column in List.filled(Sim.below(4), Column.extra) + [Column.date, :field, :weight] {
+    columns.insert(Sim.below(columns.size + 1), column)
+  }
+
+  is_in_kilos = one_in(2)
+  titles = columns.map(column => separator.one_of(match column {
+    :date => date_titles
+    :field => field_titles
+    :weight => if is_in_kilos { kilo_titles } else { tonne_titles }
+    :extra => extra_titles
+  }))
+
+  Layout { separator, columns, titles, is_in_kilos }
+}
+
+// Only the first sheet can do without headings, since a later one would come under those above it.
+fn Paste.start_sheet(edit self, separator: Separator) -> Layout {
+  if @lines.is_empty() and one_in(3) {
+    return Layout { separator, columns: [:date, :field, :weight], titles: [], is_in_kilos: false }
+  }
+
+  layout = draw_layout(separator)
+  @lines.push(separator.join(layout.titles))
+  layout
+}
+
+fn Separator.join(self, cells: [Text]) -> Text {
+  quotes_all = self != :space and one_in(4)
+  cells
+    .map(cell => if quotes_all or cell.contains(@symbol) { "\"{cell}\"" } else { cell })
+    .join(@symbol)
+}
+
+fn grouped(number: Int, gap: Str) -> Text {
+  if number < 1000 { return "{number}" }
+  "{grouped(number / 1000, gap)}{gap}{(number % 1000).zero_pad(3)}"
+}
+
+fn written_weight(kilos: Int, is_in_kilos: Bool, mark: DecimalMark) -> Text {
+  (point, thousands) = if mark == :point { (".", ",") } else { (",", ".") }
+  gap = if one_in(2) { "" } else { thousands }
+  if is_in_kilos { return grouped(kilos, gap) }
+  if kilos % 1000 == 0 { return grouped(kilos / 1000, gap) }
+  decimals = if kilos % 100 == 0 { "{kilos % 1000 / 100}" } else { (kilos % 1000).zero_pad(3) }
+  "{grouped(kilos / 1000, gap)}{point}{decimals}"
+}
+
+// Draws the harvest that the next line is to have, and returns its cells.
+fn Paste.draw_row(edit self, layout: Layout, weight: Kilos) -> List<Text> {
+  if one_in(6) {
+    @lines.push(sim.one_of(["", " \t", "# second cut", "# 2021-08-31;12;5"]))
+  }
+
+  day = date("2019-01-01").plus_days(Sim.below(2000)) else panic("that's a date")
+  (spelling, number) = sim.one_of(numbers)
+  kilos = sim.one_of([Int(weight), weight % 100_000 * 100, Sim.below(9_000_000)])
+  @harvests.push(Harvest { line: @lines.size + 1, day, number, kilos })
+  layout.columns.map(column => match column {
+    :date => if one_in(2) { "{day.day}/{Int(day.month).zero_pad(2)}/{day.year}" } else { "{day}" }
+    :field => Text(spelling)
+    :weight => written_weight(kilos, layout.is_in_kilos, @mark)
+    :extra => layout.separator.one_of(extra_cells)
+  })
+}
+
+// Each row has to be either read as it was meant, or reported. Returns the lines that were
+// reported.
+fn Paste.read_back(self) -> List<Text> {
+  text = sim.one_of(["", "\u{feff}"]) + @lines.join(sim.one_of(["\n", "\r\n"]))
+  logbook = harvests.read(text, @mark)
+  reported = logbook.problems.map(problem => problem.line)
+  expect (@lines, logbook.harvests) == (@lines, @harvests.filter(it => not reported.has(it.line)))
+  reported.map(line => @lines[line - 1])
+}
+
+test "every row of a tidy sheet is read at its weight" (sheets: Sheets, mark: DecimalMark) {
+  var paste = Paste { mark }, unclear = List<Text>()
+  for sheet in sheets {
+    layout = paste.start_sheet(sheet.separator)
+    for weight in sheet.weights {
+      cells = paste.draw_row(layout, weight)
+      row = sheet.separator.join(cells)
+      paste.lines.push(row)
+
+      // Among spaces, a comma is only known to be part of a figure after a date and a field.
+      is_usual = layout.columns[2] == :weight and not layout.columns[..2].has(:extra)
+      if sheet.separator == :space and row.has(',') and not is_usual { unclear.push(row) }
+    }
+  }
+
+  expect paste.read_back().filter(line => not unclear.has(line)) == []
+}
