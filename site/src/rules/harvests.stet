@@ -19,29 +19,40 @@ data Columns {
   count: Size = 3,
 }
 
+// Under a heading that can't be read, a row could have its cells in any order, and in either unit.
+type Heading = known(Columns) | unclear(line: Int)
+
 // A heading may come anywhere, so that several sheets can be pasted one below another.
 pub fn read(text: Str, mark: DecimalMark) -> Logbook {
-  var logbook = Logbook {}, columns = Columns {}
+  var logbook = Logbook {}, heading = Heading.known(Columns {})
   for line in reading.lines_of(text) {
     {
       cells = cells_of(line.text)
-      if read_heading(cells) is some(heading) {
-        columns = heading
+      if read_heading(cells) is some(columns) {
+        heading = :known(columns)
       } else {
-        logbook.harvests.push(read_row(line.number, cells, columns, mark))
+        logbook.harvests.push(read_row(line.number, cells, heading, mark))
       }
     } catch unreadable {
       logbook.problems.push(Problem { line: line.number, message: unreadable.message })
+      if might_be_heading(line.text) { heading = :unclear(line.number) }
     }
   }
 
   logbook
 }
 
-fn read_row(line: Int, cells: [Text], columns: Columns, mark: DecimalMark) -> Harvest {
+fn read_row(line: Int, cells: [Text], heading: Heading, mark: DecimalMark) -> Harvest {
   if not cells.any(cell => has_digit(cell)) {
     fail Unreadable {
       message: "If these are headings, they need just one each of “date”, “field”, and “tonnes” or “kg”.",
+    }
+  }
+
+  columns = match heading {
+    :known(found) => found
+    :unclear(above) => fail Unreadable {
+      message: "Mend the headings on line {above} first, or put “# ” before that line if it has none.",
     }
   }
 
@@ -105,12 +116,26 @@ fn read_heading(cells: [Text]) -> Columns? {
   }
 }
 
+// Tells a heading that can't be read from a faulty row, a subtotal or a caption.
+fn might_be_heading(line: Str) -> Bool {
+  // The fault may be in its quotation marks, so they aren't heeded.
+  cells = line.split(separator_in(line) else ' ').list()
+  titles = cells.filter(cell => not has_digit(cell)).map(cell => words_in(cell))
+  names = date_words + field_words + tonne_words + kilo_words
+  known = titles.count(title => title.any(word => names.has(word)))
+  has_figure = cells.any(cell => has_digit(cell) and words_in(cell).is_empty())
+  if has_figure { known >= 2 } else { known >= 1 or titles.count(it => not it.is_empty()) >= 3 }
+}
+
 fn has_digit(cell: Str) -> Bool { cell.bytes.any(byte => byte.is_digit()) }
 
 const not_letters = ascii_set_where(c => c is not 'a'..='z')
 
 fn words_in(title: Str) -> List<Text> {
-  text_search.fold(title).split_in(not_letters).map(word => Text(word))
+  text_search.fold(title)
+    .split_in(not_letters)
+    .filter(word => not word.is_empty())
+    .map(word => Text(word))
 }
 
 // A title such as "t/ha", "sugar kg/t" or "field area" has one of the words, but is about something

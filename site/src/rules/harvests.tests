@@ -68,3 +68,24 @@ test "a rate isn't taken for the weight" {
     "1: If these are headings, they need just one each of “date”, “field”, and “tonnes” or “kg”.",
   ]
 }
+
+test "rows are reported until the headings above them can be read" {
+  heading = each(
+    "date;field;kg 2021",
+    "date;tonnes;plot",
+    "field #;date;kg",
+    "fecha;lote;peso",
+    "date;field;2021",
+    "data\ttalhão\t\"peso",
+  )
+  text = "{heading}\n2021-08-31;12;3850\ndate;field;t\n2021-08-31;12;7"
+  expect read(text, :point).harvests.map(harvest => harvest.kilos) == [7_000]
+  expect problems(text)[1..]
+    == ["2: Mend the headings on line 1 first, or put “# ” before that line if it has none."]
+}
+
+test "a subtotal, a caption or a faulty row doesn't stop the rows below it" {
+  line = each("Total;;5000 t", "Safra 2021", "Total", ";;", "31/02/2021;12;5;wet;late;burnt")
+  logbook = read("date;field;kg\n{line}\n2021-08-31;12;7", :point)
+  expect logbook.harvests.map(harvest => harvest.kilos) == [7] and logbook.problems.size == 1
+}

@@ -136,3 +136,30 @@ test "every row of a tidy sheet is read at its weight" (sheets: Sheets, mark: De
 
   expect paste.read_back().filter(line => not unclear.has(line)) == []
 }
+
+// Titles that a person would understand, and the page may not.
+fn odd_titles(column: Column, is_in_kilos: Bool) -> [Str] {
+  match column {
+    :date => ["when", "Data 2021", "Fecha"]
+    :field => ["plot", "Field #", "Field#", "Talhões"]
+    :weight if is_in_kilos => ["weight", "kg 2021", "kgs", "\"Peso (kg)"]
+    :weight => ["Produção", "t 2021", "TC"]
+    :extra => ["tare kg", "day", "5\""]
+  }
+}
+
+test "no row is read by the wrong headings" (sheets: Sheets, mark: DecimalMark) {
+  var paste = Paste { mark }
+  for sheet in sheets {
+    var layout = draw_layout(sheet.separator)
+    at = Sim.below(layout.columns.size)
+    layout.titles[at] = sheet.separator.one_of(odd_titles(layout.columns[at], layout.is_in_kilos))
+    paste.lines.push(sheet.separator.join(layout.titles))
+    for weight in sheet.weights {
+      cells = paste.draw_row(layout, weight)
+      paste.lines.push(sheet.separator.join(cells))
+    }
+  }
+
+  _ = paste.read_back()
+}
