@@ -103,9 +103,11 @@ fn read_heading(cells: [Text]) -> Columns? {
   // A cell with a digit names no column, or a row such as "dia 5; talhão 12; 300 t" would be
   // skipped.
   titles = cells.map(cell => if has_digit(cell) { [] } else { words_in(cell) })
-  weight = try only_column(titles, tonne_words + kilo_words)
   date = try only_column(titles, date_words)
   field = try only_column(titles, field_words)
+  unscaled =
+    List.filled_by(cells.size, at => if is_scaled(cells[at]) { List<Text>() } else { titles[at] })
+  weight = try only_column(unscaled, tonne_words + kilo_words)
   if Set.of([date, field, weight]).size < 3 { return none }
   Columns {
     date,
@@ -136,6 +138,13 @@ fn words_in(title: Str) -> List<Text> {
     .split_in(not_letters)
     .filter(word => not word.is_empty())
     .map(word => Text(word))
+}
+
+const scaling_words: [Str] = ["per", "por", "thousand", "thousands", "mil", "milhares"]
+
+// A title such as "R$/t" or "mil t" names a unit, but its figures aren't weights in that unit.
+fn is_scaled(title: Str) -> Bool {
+  title.has('/') or title.has('%') or words_in(title).any(word => scaling_words.has(word))
 }
 
 // A title such as "t/ha", "sugar kg/t" or "field area" has one of the words, but is about something

@@ -64,7 +64,8 @@ test "a garbled record isn't taken for a row of headings" {
 }
 
 test "a rate isn't taken for the weight" {
-  expect problems("date;field;weight;sugar kg/t") == [
+  rate = each("sugar kg/t", "kg (t)", "R$/t", "kg/ton", "tonnes per acre", "t por alqueire", "t %")
+  expect problems("date;field;weight;{rate}") == [
     "1: If these are headings, they need just one each of “date”, “field”, and “tonnes” or “kg”.",
   ]
 }
@@ -88,4 +89,10 @@ test "a subtotal, a caption or a faulty row doesn't stop the rows below it" {
   line = each("Total;;5000 t", "Safra 2021", "Total", ";;", "31/02/2021;12;5;wet;late;burnt")
   logbook = read("date;field;kg\n{line}\n2021-08-31;12;7", :point)
   expect logbook.harvests.map(harvest => harvest.kilos) == [7] and logbook.problems.size == 1
+}
+
+test "thousands of tonnes aren't read as tonnes" {
+  title = each("mil t", "Milhares de toneladas", "thousand tonnes", "1000 t")
+  logbook = read("date;field;{title}\n2021-08-31;12;5", :point)
+  expect logbook.harvests == [] and logbook.problems.size == 2
 }

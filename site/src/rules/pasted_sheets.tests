@@ -29,7 +29,12 @@ const date_titles: [Str] = ["date", "DIA", "Data do corte", "Date/time"]
 const field_titles: [Str] = ["field", "Talhão", "Field no.", "Talhão/Gleba"]
 const tonne_titles: [Str] = ["t", "Toneladas", "Peso (t)", "Net tonnes, cane"]
 const kilo_titles: [Str] = ["kg", "Quilos", "Peso líquido (KG)"]
-const extra_titles: [Str] = ["Variedade", "t/ha", "ATR kg/t", "Field area", "loads", "Safra 2021"]
+
+const extra_titles: [Str] = [
+  "Variedade", "t/ha", "ATR kg/t", "R$/t", "kg per ton", "t/alq", "Field area", "loads",
+  "Safra 2021",
+]
+
 const extra_cells: [Str] = ["RB867515", "850", "80.5", "80,5", "wet, late", "2020-01-01", "t", ""]
 const numbers: [(Str, Str)] = [("12", "12"), ("012a", "12A"), ("3-07", "3-07"), ("300", "300")]
 
