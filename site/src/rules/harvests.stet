@@ -31,7 +31,7 @@ pub fn read(text: Str, mark: DecimalMark) -> Logbook {
       if read_heading(cells) is some(columns) {
         heading = :known(columns)
       } else {
-        logbook.harvests.push(read_row(line.number, cells, heading, mark))
+        logbook.harvests.push(read_row(line, cells, heading, mark))
       }
     } catch unreadable {
       logbook.problems.push(Problem { line: line.number, message: unreadable.message })
@@ -42,7 +42,7 @@ pub fn read(text: Str, mark: DecimalMark) -> Logbook {
   logbook
 }
 
-fn read_row(line: Int, cells: [Text], heading: Heading, mark: DecimalMark) -> Harvest {
+fn read_row(line: reading.Line, cells: [Text], heading: Heading, mark: DecimalMark) -> Harvest {
   if not cells.any(cell => has_digit(cell)) {
     fail Unreadable {
       message: "If these are headings, they need just one each of “date”, “field”, and “tonnes” or “kg”.",
@@ -63,12 +63,27 @@ fn read_row(line: Int, cells: [Text], heading: Heading, mark: DecimalMark) -> Ha
     }
   }
 
-  Harvest {
-    line,
+  harvest = Harvest {
+    line: line.number,
     day: reading.date(cells.get(columns.date) else ""),
     number: reading.number(cells.get(columns.field) else ""),
     kilos: reading.amount(cells.get(columns.weight) else "", columns.unit, mark),
   }
+
+  if may_have_slid(cells.size, separator_in(line.text), columns) {
+    fail Unreadable {
+      message: "Expected {columns.count} cells, but found {cells.size}. Put tabs or semicolons between the cells.",
+    }
+  }
+
+  harvest
+}
+
+// Between spaces, a blank cell vanishes. Between commas, the second half of a weight such as 3,850
+// can pass for the next column, and push just a blank cell off the end.
+fn may_have_slid(count: Size, separator: csv.Separator?, columns: Columns) -> Bool {
+  if separator is none { return count < columns.count }
+  separator == ',' and count > columns.count and columns.weight < columns.count - 1
 }
 
 fn cells_of(line: Str) -> List<Text> {

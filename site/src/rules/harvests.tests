@@ -96,3 +96,17 @@ test "thousands of tonnes aren't read as tonnes" {
   logbook = read("date;field;{title}\n2021-08-31;12;5", :point)
   expect logbook.harvests == [] and logbook.problems.size == 2
 }
+
+test "a row whose cells may have slid into the next column is reported" {
+  expect problems("date,field,t,remark\n2021-08-31,12,3,850,")
+    == ["2: Expected 4 cells, but found 5. Put tabs or semicolons between the cells."]
+  expect problems("date field loads t atr\n2021-08-31 12   500 140")
+    == ["2: Expected 5 cells, but found 4. Put tabs or semicolons between the cells."]
+  expect problems("date field net t atr\n2021-08-31 12 500 140").size == 1
+}
+
+test "blank cells at a row's end don't matter where nothing can have slid" {
+  expect weights("2021-08-31,12,3,,") == [3_000]
+  expect weights("date,field,t,remark\n2021-08-31,12,3\n2021-08-31,12,4,") == [3_000, 4_000]
+  expect weights("date;field;t;remark\n2021-08-31;12;3\n2021-08-31;12;4;;;") == [3_000, 4_000]
+}

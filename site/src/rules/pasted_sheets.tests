@@ -168,3 +168,18 @@ test "no row is read by the wrong headings" (sheets: Sheets, mark: DecimalMark) 
 
   _ = paste.read_back()
 }
+
+test "no row is read from cells that have slid along" (sheets: Sheets, mark: DecimalMark) {
+  var paste = Paste { mark }
+  for sheet in sheets {
+    layout = paste.start_sheet(sheet.separator)
+    for weight in sheet.weights {
+      // Between spaces a blank cell vanishes, and with no quotation marks a comma cuts one in two.
+      var cells = paste.draw_row(layout, weight)
+      if sheet.separator != :comma { cells[Sim.below(cells.size)] = "" }
+      paste.lines.push(cells.join(sheet.separator.symbol))
+    }
+  }
+
+  _ = paste.read_back()
+}
