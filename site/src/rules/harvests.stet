@@ -25,8 +25,15 @@ type Heading = known(Columns) | unclear(line: Int)
 // A heading may come anywhere, so that several sheets can be pasted one below another.
 pub fn read(text: Str, mark: DecimalMark) -> Logbook {
   var logbook = Logbook {}, heading = Heading.known(Columns {})
-  for line in reading.lines_of(text) {
+  for line in reading.all_lines(text) {
+    if not line.has_text() and not passes_for_remark(line.whole) { continue }
     {
+      if not line.has_text() {
+        fail Unreadable {
+          message: "A # starts a remark. Take it out if this line counts, or else put a space after it.",
+        }
+      }
+
       cells = cells_of(line.text)
       if read_heading(cells) is some(columns) {
         heading = :known(columns)
@@ -35,11 +42,22 @@ pub fn read(text: Str, mark: DecimalMark) -> Logbook {
       }
     } catch unreadable {
       logbook.problems.push(Problem { line: line.number, message: unreadable.message })
-      if might_be_heading(line.text) { heading = :unclear(line.number) }
+      if might_be_heading(if line.has_text() { line.text } else { line.whole }) {
+        heading = :unclear(line.number)
+      }
     }
   }
 
   logbook
+}
+
+// A row's first cell may be a ticket such as #41, or a spreadsheet's #N/A, and a heading's may
+// be #. But a # before a date is someone setting that row aside.
+fn passes_for_remark(line: Str) -> Bool {
+  rest = unicode.trim(line).strip_prefix("#") else return false
+  cells = rest.split_in(ascii_set("\t;, "))
+  if rest.starts_with(" ") or figures.read_date(cells[0]) is not none { return false }
+  cells.count(is_figure) >= 2 or cells.count(names_column) >= 2
 }
 
 fn read_row(line: reading.Line, cells: [Text], heading: Heading, mark: DecimalMark) -> Harvest {
@@ -135,14 +153,25 @@ fn read_heading(cells: [Text]) -> Columns? {
 
 // Tells a heading that can't be read from a faulty row, a subtotal or a caption.
 fn might_be_heading(line: Str) -> Bool {
-  // The fault may be in its quotation marks, so they aren't heeded.
-  cells = line.split(separator_in(line) else ' ').list()
-  titles = cells.filter(cell => not has_digit(cell)).map(cell => words_in(cell))
-  names = date_words + field_words + tonne_words + kilo_words
-  known = titles.count(title => title.any(word => names.has(word)))
-  has_figure = cells.any(cell => has_digit(cell) and words_in(cell).is_empty())
-  if has_figure { known >= 2 } else { known >= 1 or titles.count(it => not it.is_empty()) >= 3 }
+  cells = rough_cells(line)
+  if cells.any(is_figure) { return cells.count(names_column) >= 2 }
+  cells.any(names_column) or cells.count(cell => not has_digit(cell) and has_word(cell)) >= 3
 }
+
+// For a line that can't be read. Its fault may be in its quotation marks, so they aren't heeded.
+fn rough_cells(line: Str) -> List<Str> { line.split(separator_in(line) else ' ').list() }
+
+fn names_column(cell: Str) -> Bool {
+  names = date_words + field_words + tonne_words + kilo_words
+  not has_digit(cell) and words_in(cell).any(word => names.has(word))
+}
+
+// A date, a weight or a field's number.
+fn is_figure(cell: Str) -> Bool {
+  cell.trim_chars(ascii_set(" \"")).bytes.first() is some('0'..='9')
+}
+
+fn has_word(cell: Str) -> Bool { not words_in(cell).is_empty() }
 
 fn has_digit(cell: Str) -> Bool { cell.bytes.any(byte => byte.is_digit()) }
 

@@ -110,3 +110,17 @@ test "blank cells at a row's end don't matter where nothing can have slid" {
   expect weights("date,field,t,remark\n2021-08-31,12,3\n2021-08-31,12,4,") == [3_000, 4_000]
   expect weights("date;field;t;remark\n2021-08-31;12;3\n2021-08-31;12;4;;;") == [3_000, 4_000]
 }
+
+test "a row or a heading whose first cell starts with # isn't lost as a remark" {
+  message = "A # starts a remark. Take it out if this line counts, or else put a space after it."
+  expect problems("ticket;date;field;t\n#41;2021-08-31;12;3850") == ["2: {message}"]
+  expect problems("########\t12A\t3850") == ["1: {message}"]
+  expect problems("field date t\n#N/A 2021-08-31 3,850") == ["2: {message}"]
+  logbook = read("ticket;date;field;t\n#;date;field;kg\n41;2021-08-31;12;3850", :point)
+  expect logbook.harvests == [] and logbook.problems.map(problem => problem.line) == [2, 3]
+}
+
+test "a remark, or a row that's been set aside, is skipped" {
+  line = each("#", "#####", "#second cut of field 12", "# 41;2021-08-31;12;5", "#2021-08-31;12;5")
+  expect weights("{line}\n2021-08-31;12;7") == [7_000]
+}

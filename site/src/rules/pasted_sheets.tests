@@ -183,3 +183,17 @@ test "no row is read from cells that have slid along" (sheets: Sheets, mark: Dec
 
   _ = paste.read_back()
 }
+
+test "no row is lost to a # in one of its cells" (sheets: Sheets, mark: DecimalMark) {
+  var paste = Paste { mark }
+  for sheet in sheets {
+    layout = paste.start_sheet(sheet.separator)
+    for weight in sheet.weights {
+      var cells = paste.draw_row(layout, weight)
+      cells[Sim.below(cells.size)] = sim.one_of(["#41", "#N/A", "#REF!", "########"])
+      paste.lines.push(sheet.separator.join(cells))
+    }
+  }
+
+  _ = paste.read_back()
+}

@@ -9,20 +9,23 @@ pub data Problem { line: Int, message: Text }
 
 pub data Unreadable { message: Text }
 
-// `remark` is whatever follows a #.
-pub data Line { number: Int, text: Str, remark: Str }
+// `remark` is whatever follows a #, and `text` is what comes before it.
+pub data Line { number: Int, whole: Str, text: Str, remark: Str }
 
-// Leaves out the lines that are blank, or that have only a remark.
-pub fn lines_of(text: Str) -> List<Line> {
+pub fn Line.has_text(self) -> Bool { not unicode.trim(@text).is_empty() }
+
+pub fn all_lines(text: Str) -> List<Line> {
   var lines = List<Line>()
-  for index, line in text.trim_prefix("\u{feff}").lines() {
-    (before, remark) = line.cut('#')
-    if unicode.trim(before).is_empty() { continue }
-    lines.push(Line { number: index + 1, text: before, remark: (remark else "").trim() })
+  for index, whole in text.trim_prefix("\u{feff}").lines() {
+    (before, remark) = whole.cut('#')
+    lines.push(Line { number: index + 1, whole, text: before, remark: (remark else "").trim() })
   }
 
   lines
 }
+
+// Leaves out the lines that are blank, or that have only a remark.
+pub fn lines_of(text: Str) -> List<Line> { all_lines(text).filter(line => line.has_text()) }
 
 pub fn expected(wanted: Str, found: Str) -> Unreadable {
   instead = if found.is_empty() { "it's missing" } else { "found “{found}”" }
