@@ -1,0 +1,281 @@
+// Compares generated estates with a model that knows nothing of plots. It lives through the days in
+// order, and keeps a heap of cane for each season on each field, which it tips from one to another.
+import sim
+import time { Date, Month }
+import ./estate { Estate }
+import ./figures
+import ./helpers { date, estate_from, harvests_from }
+import ./history
+import ./redrawing { Tolerance }
+import ./seasons { Season, Weight }
+
+// `coverage` is the part of the ground that has a record. The page rounds each of the `cuts` at
+// each split and the model doesn't, so they may be `rounding` kilograms apart.
+data Heap {
+  measured: Int = 0,
+  apportioned: F64 = 0.0,
+  is_estimate: Bool = false,
+  coverage: F64 = 0.0,
+  cuts: Set<Int> = Set(),
+  rounding: F64 = 0.0,
+}
+
+data Ground { area: Int, heaps: Map<Int, Heap> = Map() }
+
+// One of several pieces, whose areas add up to `whole`.
+fn Ground.piece(self, area: Int, whole: Int) -> Ground {
+  part = F64(area) / F64(whole)
+  var piece = Ground { area }
+  for year, heap in @heaps {
+    piece.heaps[year] = Heap {
+      ..heap,
+      measured: 0,
+      apportioned: (F64(heap.measured) + heap.apportioned) * part,
+      is_estimate: true,
+      rounding: heap.rounding * part + F64(heap.cuts.size),
+    }
+  }
+
+  piece
+}
+
+fn Ground.absorb(edit self, other: Ground) {
+  area = @area + other.area
+  for year in @heaps.keys() { @heaps[year].coverage *= F64(@area) / F64(area) }
+  for year, heap in other.heaps {
+    edit mine = @heaps.get_or_insert(year, Heap {})
+    mine.measured += heap.measured
+    mine.apportioned += heap.apportioned
+    mine.is_estimate = mine.is_estimate or heap.is_estimate
+    mine.coverage += heap.coverage * F64(other.area) / F64(area)
+    mine.rounding += heap.rounding
+    for cut in heap.cuts { mine.cuts.add(cut) }
+  }
+
+  @area = area
+}
+
+// `notes` has a paragraph for each day.
+data Farm {
+  first_month: Month,
+  tolerance: Tolerance,
+  today: Date,
+  fields: Map<Int, Ground> = Map(),
+  retired: Ground = Ground { area: 0 },
+  held_back: Map<Int, Int> = Map(),
+  recorded: Map<Int, Int> = Map(),
+  brought_in: Int = 0,
+  notes: List<Text> = [],
+  cuts: List<Text> = [],
+}
+
+// With so few, a number is soon reused.
+const numbers: [Int] = [1, 2, 3, 9, 10, 12]
+
+fn ha(area: Int) -> Text { figures.hectares(area, :point) }
+
+fn insert_anywhere<T: Owned>(edit items: List<T>, take item: T) {
+  items.insert(Sim.below(items.size + 1), item)
+}
+
+fn shuffled(items: [Int]) -> List<Int> {
+  var mixed = List<Int>()
+  for item in items { insert_anywhere(edit mixed, item) }
+  mixed
+}
+
+fn Farm.free_numbers(self) -> List<Int> { shuffled(numbers.filter(it => not @fields.has(it))) }
+
+fn Farm.give_up(edit self, number: Int) -> Ground {
+  @fields.swap_remove(number) else panic("that number is in use")
+}
+
+fn Farm.new_ground(edit self) -> Ground {
+  area = 1 + Sim.below(900_000)
+  @brought_in += area
+  Ground { area }
+}
+
+// Takes some of a field, or all of it.
+fn Farm.take_from(edit self, number: Int) -> Ground {
+  ground = @give_up(number)
+  area = if Sim.below(3) == 0 { ground.area } else { 1 + Sim.below(ground.area) }
+  if area == ground.area { return ground }
+  @fields[number] = ground.piece(ground.area - area, ground.area)
+  ground.piece(area, ground.area)
+}
+
+// What another survey might find, up to the very edge of the tolerance.
+fn Farm.roughly(self, area: Int) -> Int {
+  most = area * @tolerance / 100
+  max(1, area + sim.one_of([0, most, -most, Sim.below(2 * most + 1) - most]))
+}
+
+type Change = survey | resurvey | split | merge | renumber | move | add | retire
+
+// Returns the note to write, if such a change can be made.
+fn Farm.redraw(edit self, change: Change) -> Text? {
+  used = shuffled(@fields.keys())
+  match change {
+    :survey => {
+      number = try @free_numbers().first()
+      @fields[number] = @new_ground()
+      "survey {number} at {ha(@fields[number].area)}"
+    }
+    :resurvey => {
+      number = try used.first()
+      @fields[number].area = 1 + Sim.below(900_000)
+      "resurvey {number} at {ha(@fields[number].area)}"
+    }
+    :split => @split(try used.first(), 2 + Sim.below(3))
+    :merge => @merge(used[..min(used.size, 2 + Sim.below(2))])
+    :renumber => @renumber(used[..min(used.size, 1 + Sim.below(3))])
+    :move => {
+      [giver, taker, ..] = used else return none
+      part = @take_from(giver)
+      @fields[taker].absorb(part)
+      "move {ha(part.area)} from {giver} to {taker}"
+    }
+    :add => {
+      number = try used.first()
+      added = @new_ground()
+      @fields[number].absorb(added)
+      "add {ha(added.area)} to {number}"
+    }
+    :retire => {
+      number = try used.first()
+      part = @take_from(number)
+      @retired.absorb(part)
+      gives_area = @fields.has(number) or Sim.below(2) == 0
+      if gives_area { "retire {ha(part.area)} of {number}" } else { "retire {number}" }
+    }
+  }
+}
+
+fn Farm.split(edit self, number: Int, count: Int) -> Text? {
+  whole = @roughly(@fields[number].area)
+  if whole < count or @fields.size - 1 + count > numbers.size { return none }
+  ground = @give_up(number)
+  var left = whole, pieces = List<Text>()
+  for at, piece in @free_numbers()[..count] {
+    to_come = count - at - 1
+    area = if to_come == 0 { left } else { 1 + Sim.below(left - to_come) }
+    left -= area
+    @fields[piece] = ground.piece(area, whole)
+    pieces.push("{piece} {ha(area)}")
+  }
+
+  "split {number} into {pieces.join(", ")}"
+}
+
+fn Farm.merge(edit self, parts: [Int]) -> Text? {
+  if parts.size < 2 { return none }
+  var merged = Ground { area: 0 }
+  for part in parts { merged.absorb(@give_up(part)) }
+  number = @free_numbers()[0]
+  var note = "merge {parts.map(part => "{part}").join(", ")} into {number}"
+  if Sim.below(2) == 1 {
+    merged.area = @roughly(merged.area)
+    note.add(" at {ha(merged.area)}")
+  }
+
+  @fields[number] = merged
+  note
+}
+
+fn Farm.renumber(edit self, earlier: [Int]) -> Text? {
+  if earlier.is_empty() { return none }
+  grounds = earlier.map(number => @give_up(number))
+  later = if Sim.below(2) == 0 { shuffled(earlier) } else { @free_numbers() }
+  for at, ground in grounds { @fields[later[at]] = ground }
+  "renumber {List.filled_by(earlier.size, at => "{earlier[at]} as {later[at]}").join(", ")}"
+}
+
+fn Farm.cut(edit self, number: Int, kilos: Int) {
+  insert_anywhere(edit @cuts, "{@today} {number} {kilos / 1000}.{(kilos % 1000).zero_pad(3)}")
+  year = (Int(@today.year) * 12 + @today.month - @first_month) / 12
+  @recorded.get_or_insert(year, 0) += kilos
+  if not @fields.has(number) {
+    @held_back.get_or_insert(year, 0) += kilos
+    return
+  }
+
+  edit heap = @fields[number].heaps.get_or_insert(year, Heap {})
+  heap.measured += kilos
+  heap.coverage = 1.0
+  heap.cuts.add(@cuts.size)
+}
+
+// A day's changes come before its harvests. The days are written down in any order.
+fn Farm.live(edit self, changes: [Change], cuts: [u32]) {
+  notes = changes.filter_map(change => @redraw(change))
+  insert_anywhere(edit @notes, notes.map(note => "{@today} {note}").join("\n"))
+  for kilos in cuts {
+    @cut(sim.one_of(numbers), sim.one_of([Int(kilos), Sim.below(9_000_000)]))
+  }
+
+  @today = @today.plus_days(sim.one_of([1, 1, 30, 200])) else panic("that's a date")
+}
+
+type Changes = List<Change> where it.size <= 4
+type Cuts = List<u32> where it.size <= 4
+type Days = List<(Changes, Cuts)> where it.size <= 40
+data Story { first_month: Month, tolerance: Tolerance, days: Days }
+
+fn Story.lived(self) -> Farm {
+  var farm = Farm { first_month: @first_month, tolerance: @tolerance, today: date("1999-12-30") }
+  farm.live([:survey, :survey, :survey], [0, 1, 1_000])
+  for (changes, cuts) in @days { farm.live(changes, cuts) }
+  farm
+}
+
+// What the page makes of the farm's records.
+fn Farm.converted(self) -> (Estate, Map<Int, Season>) {
+  found = estate_from(@notes.map(note => note[..]), tolerance: @tolerance)
+  expect found.refused is none
+  (found, seasons.convert(found.land, harvests_from(@cuts.map(cut => cut[..])), @first_month))
+}
+
+fn compare(weight: Weight, heap: Heap) {
+  expect (weight.measured, weight.is_estimate) == (heap.measured, heap.is_estimate)
+  expect (F64(weight.apportioned) - heap.apportioned).abs() <= heap.rounding
+}
+
+test "the history agrees with living through the years" (story: Story) {
+  farm = story.lived()
+  (found, by_season) = farm.converted()
+  fields = history.of_fields(found, by_season)
+  expect fields.map(field => field.number) == farm.fields.keys().sorted().map(it => "{it}")
+  for at, number in farm.fields.keys().sorted() {
+    (field, ground) = (fields[at], farm.fields[number])
+    expect field.area == ground.area
+    expect field.figures.keys().sorted() == ground.heaps.keys().sorted()
+    for year, heap in ground.heaps {
+      compare(field.figures[year].weight, heap)
+      expect (field.figures[year].coverage / heap.coverage - 1.0).abs() < 1e-9
+    }
+  }
+}
+
+test "each season's retired and held-back kilograms are the model's" (story: Story) {
+  farm = story.lived()
+  (found, by_season) = farm.converted()
+  expect by_season.keys().sorted() == farm.recorded.keys().sorted()
+  for year, season in by_season {
+    balance = season.balance(found.land)
+    compare(balance.retired, farm.retired.heaps.get(year) else Heap {})
+    expect balance.held_back == (farm.held_back.get(year) else 0)
+    expect balance.total() == farm.recorded[year]
+  }
+}
+
+test "the estate's hectares are the model's" (story: Story) {
+  farm = story.lived()
+  today = farm.fields.values().sum(ground => ground.area)
+  expect farm.converted().0.area_balance() == estate.AreaBalance {
+    brought_in: farm.brought_in,
+    retired: farm.retired.area,
+    difference: today + farm.retired.area - farm.brought_in,
+    today,
+  }
+}
