@@ -1,13 +1,15 @@
 // Compares generated estates with a model that knows nothing of plots. It lives through the days in
 // order, and keeps a heap of cane for each season on each field, which it tips from one to another.
+import csv
 import sim
 import time { Date, Month }
 import ./estate { Estate }
-import ./figures
+import ./figures { DecimalMark }
 import ./helpers { date, estate_from, harvests_from }
 import ./history
 import ./redrawing { Tolerance }
 import ./seasons { Season, Weight }
+import ./sheet
 
 // `coverage` is the part of the ground that has a record. The page rounds each of the `cuts` at
 // each split and the model doesn't, so they may be `rounding` kilograms apart.
@@ -278,4 +280,83 @@ test "the estate's hectares are the model's" (story: Story) {
     difference: today + farm.retired.area - farm.brought_in,
     today,
   }
+}
+
+// Retired land and held-back harvests have no area in the sheet.
+data Row { name: Text, heap: Heap, area: Int? = none }
+
+fn Farm.rows_in(self, year: Int) -> List<Row> {
+  var rows = @fields.keys().sorted().filter_map(number => {
+    ground = @fields[number]
+    some(Row { name: "{number}", heap: try ground.heaps.get(year), area: ground.area })
+  })
+
+  if @retired.heaps.get(year) is some(heap) { rows.push(Row { name: "retired land", heap }) }
+  if @held_back.get(year) is some(kilos) {
+    rows.push(Row { name: "held back", heap: Heap { measured: kilos } })
+  }
+
+  rows
+}
+
+// Reads a figure that has just so many decimals, as a count of its last place.
+fn units_in(cell: Str, places: Int, mark: DecimalMark) -> Int {
+  (whole, some(decimals)) = cell.cut_text(mark.symbol) else panic("a figure has decimals")
+  expect decimals.size == places
+  "{whole}{decimals}".parse_digits(10) else panic("a figure has only digits")
+}
+
+// Returns the row's kilograms.
+fn compare_row(cells: [Text], row: Row, mark: DecimalMark) -> Int {
+  [total, measured, apportioned] =
+    cells[2..5].map(cell => units_in(cell, 3, mark)) else panic("there are three")
+  expect total == measured + apportioned
+  expect cells[5] == if row.heap.is_estimate { "yes" } else { "no" }
+  compare(Weight { measured, apportioned, is_estimate: cells[5] == "yes" }, row.heap)
+  if row.area is some(area) {
+    recorded = F64(area) * row.heap.coverage
+    yield = F64(total) / 1000.0 / (recorded / 10_000.0)
+    expect units_in(cells[6], 4, mark) == area
+    expect is_rounded(cells[7], recorded / 10_000.0, 0.0001, mark)
+    expect is_rounded(cells[8], yield, 0.01, mark)
+  } else {
+    expect cells[6..] == ["", "", ""]
+  }
+
+  total
+}
+
+fn is_rounded(cell: Str, exact: F64, last_place: F64, mark: DecimalMark) -> Bool {
+  shown = cell.replace(mark.thousands, "?").replace(mark.symbol, ".").to_float() else return false
+  (shown - exact).abs() <= last_place / 2.0 + exact * 1e-9
+}
+
+test "the sheet has the model's rows and marks, and adds up" (story: Story, mark: DecimalMark) {
+  farm = story.lived()
+  (found, by_season) = farm.converted()
+  fields = history.of_fields(found, by_season)
+  text = sheet.write(found.land, by_season, fields, farm.first_month, mark)
+  lines = csv.rows(text, if mark == :comma { ';' } else { ',' })
+  expect lines[0].join(" ")
+    == "season field total_t measured_t apportioned_t is_estimate area_ha recorded_ha yield_t_per_ha"
+
+  var next = 1
+  for year in farm.recorded.keys().sorted() {
+    label = if farm.first_month == 1 { "{year}" } else { "{year}/{"{year + 1}"[2..]}" }
+    var kilos = 0
+    for row in farm.rows_in(year) {
+      if lines.get(next) is some(cells) and cells[..2] == [label, row.name] {
+        kilos += compare_row(cells, row, mark)
+        next += 1
+      } else {
+        // Retired land and held-back harvests only get a row if they have a kilogram.
+        expect row.area is none and row.heap.measured == 0
+        expect row.heap.apportioned <= row.heap.rounding
+      }
+    }
+
+    expect kilos == farm.recorded[year]
+  }
+
+  expect next == lines.size
 }
