@@ -22,7 +22,7 @@ pub fn label(year: Int, first_month: Month) -> Text {
   if first_month == 1 { "{year}" } else { "{year}/{((year + 1) % 100).zero_pad(2)}" }
 }
 
-spec fn kilos_in(season: Season) -> Int {
+pub spec fn kilos_in(season: Season) -> Int {
   season.portions.sum(portion => portion.kilos) + season.held_back.sum(harvest => harvest.kilos)
 }
 
@@ -30,7 +30,7 @@ spec fn converted(seasons: Map<Int, Season>, year: Int) -> Int {
   if seasons.get(year) is some(season) { kilos_in(season) } else { 0 }
 }
 
-spec fn recorded(harvests: [Harvest], year: Int, first_month: Month) -> Int {
+pub spec fn recorded(harvests: [Harvest], year: Int, first_month: Month) -> Int {
   harvests.sum(it => if season_of(it.day, first_month) == year { it.kilos } else { 0 })
 }
 
@@ -46,7 +46,7 @@ spec fn is_true_to(land: Succession, portion: Portion) -> Bool {
     and portion.kilos >= 0
 }
 
-spec fn is_sound(land: Succession, season: Season) -> Bool {
+pub spec fn is_sound(land: Succession, season: Season) -> Bool {
   (every portion in season.portions { is_true_to(land, portion) })
     and every harvest in season.held_back {
       every plot in land.plots { not plot.goes_by(harvest.number, harvest.day) }
@@ -99,10 +99,15 @@ pub data Weight { measured: Int, apportioned: Int, is_estimate: Bool }
 
 pub fn Weight.total(self) -> Int { @measured + @apportioned }
 
+// The figure is the sum of these shares, and it's an estimate if any of them is.
+pub spec fn is_weight_of(weight: Weight, portions: [Portion]) -> Bool {
+  weight.measured + weight.apportioned == portions.sum(portion => portion.kilos)
+    and weight.measured == portions.filter(it => not it.is_estimate).sum(it => it.kilos)
+    and weight.is_estimate == any portion in portions { portion.is_estimate }
+}
+
 pub fn weigh(portions: [Portion]) -> Weight {
-  claim result.measured + result.apportioned == portions.sum(portion => portion.kilos)
-  claim result.measured == portions.filter(it => not it.is_estimate).sum(it => it.kilos)
-  claim result.is_estimate == any portion in portions { portion.is_estimate }
+  claim is_weight_of(result, portions)
 
   var weight = Weight { measured: 0, apportioned: 0, is_estimate: false }
   for portion in portions {
@@ -122,6 +127,10 @@ pub data Balance { on_fields: Weight, retired: Weight, held_back: Int }
 
 pub fn Balance.total(self) -> Int { @on_fields.total() + @retired.total() + @held_back }
 
+pub spec fn is_on_retired_land(land: Succession, portion: Portion) -> Bool {
+  land.plots.get(portion.plot) is some(plot) and plot.number is none
+}
+
 pub fn Season.balance(self, land: Succession) -> Balance {
   claim result.on_fields.measured
       + result.on_fields.apportioned
@@ -129,11 +138,16 @@ pub fn Season.balance(self, land: Succession) -> Balance {
       + result.retired.apportioned
       + result.held_back
     == kilos_in(self)
+  claim is_weight_of(result.on_fields, @portions.filter(it => not is_on_retired_land(land, it)))
+  claim is_weight_of(result.retired, @portions.filter(it => is_on_retired_land(land, it)))
+  claim result.held_back == @held_back.sum(harvest => harvest.kilos)
 
   var on_fields = List<Portion>(), retired = List<Portion>()
   for at, portion in @portions {
     invariant on_fields.sum(it => it.kilos) + retired.sum(it => it.kilos)
       == @portions[..at].sum(it => it.kilos)
+    invariant on_fields == @portions[..at].filter(it => not is_on_retired_land(land, it))
+    invariant retired == @portions[..at].filter(it => is_on_retired_land(land, it))
 
     if land.plots[portion.plot].is_retired() {
       retired.push(portion)
