@@ -3,9 +3,11 @@
 import csv
 import decimal
 import time { Month }
+import ./estate { Estate }
 import ./figures { DecimalMark }
-import ./history { Field }
-import ./seasons { Season, Weight }
+import ./harvests { Harvest }
+import ./history { Field, Figure, adds_up, kilos_of }
+import ./seasons { Season, Weight, is_sound, kilos_in }
 import ./succession { Succession }
 
 const headings: List<Text> = [
@@ -24,9 +26,10 @@ pub fn write(
   var sheet = csv.Writer.for_people(if mark == :comma { ';' } else { ',' })
   sheet.write_row(headings)
   for year in by_season.keys().sorted() {
-    for (name, cells) in rows_for(year, by_season[year].balance(land), fields) {
-      row: List<Text> = [seasons.label(year, first_month), name]
-      sheet.write_row(row + cells.map(cell => cell.replace(".", mark.symbol)))
+    for row in rows_for(land, year, by_season[year], fields) {
+      names: List<Text> = [seasons.label(year, first_month), row.name]
+      cells = cells_for(row.weight) + row.areas
+      sheet.write_row(names + cells.map(cell => cell.replace(".", mark.symbol)))
     }
   }
 
@@ -34,29 +37,67 @@ pub fn write(
   "\u{feff}{sheet.take_text()}"
 }
 
-fn rows_for(year: Int, balance: seasons.Balance, fields: [Field]) -> List<(Text, List<Text>)> {
-  var rows = List<(Text, List<Text>)>()
-  for field in fields {
-    figure = field.figures.get(year) else continue
-    areas: List<Text> = [
-      decimal.text(field.area, 4),
-      (F64(field.area) * figure.coverage / 10_000.0).to_fixed(4),
-      field.yield_of(figure).to_fixed(2),
-    ]
-    rows.push((field.number, cells_for(figure.weight) + areas))
+data Row { name: Text, weight: Weight, areas: List<Text> = ["", "", ""] }
+
+spec fn kilos_in_rows(rows: [Row]) -> Int {
+  rows.sum(row => row.weight.measured + row.weight.apportioned)
+}
+
+// Through all the stages together, a season's rows have exactly the kilograms that were recorded.
+pub proof fn rows_add_up(estate: Estate, harvests: [Harvest], first_month: Month, year: Int) {
+  claim if seasons.convert(estate.land, harvests, first_month) returns by_season {
+    if history.of_fields(estate, by_season) returns fields {
+      recorded = seasons.recorded(harvests, year, first_month)
+      if by_season.get(year) is some(season) {
+        if rows_for(estate.land, year, season, fields) returns rows {
+          kilos_in_rows(rows) == recorded
+        }
+      } else {
+        recorded == 0
+      }
+    }
+  }
+}
+
+fn rows_for(land: Succession, year: Int, season: Season, fields: [Field]) -> List<Row> {
+  claim if is_sound(land, season) and adds_up(fields, land, year, season) {
+    kilos_in_rows(result) == kilos_in(season)
   }
 
-  no_areas = List.filled(3, Text(""))
+  // Each field's figure has a row under its number, with its estimate mark.
+  claim every field in fields {
+    if field.figures.get(year) is some(figure) {
+      result.any(row => row.name == field.number and row.weight == figure.weight)
+    }
+  }
+
+  var rows = List<Row>()
+  for at, field in fields {
+    invariant kilos_in_rows(rows) == fields[..at].sum(it => kilos_of(it, year))
+
+    figure = field.figures.get(year) else continue
+    rows.push(Row { name: field.number, weight: figure.weight, areas: areas_of(field, figure) })
+  }
+
+  balance = season.balance(land)
   if balance.retired.total() > 0 {
-    rows.push(("retired land", cells_for(balance.retired) + no_areas))
+    rows.push(Row { name: "retired land", weight: balance.retired })
   }
 
   if balance.held_back > 0 {
-    held_back = Weight { measured: balance.held_back, apportioned: 0, is_estimate: false }
-    rows.push(("held back", cells_for(held_back) + no_areas))
+    weight = Weight { measured: balance.held_back, apportioned: 0, is_estimate: false }
+    rows.push(Row { name: "held back", weight })
   }
 
   rows
+}
+
+fn areas_of(field: Field, figure: Figure) -> List<Text> {
+  [
+    decimal.text(field.area, 4),
+    (F64(field.area) * figure.coverage / 10_000.0).to_fixed(4),
+    field.yield_of(figure).to_fixed(2),
+  ]
 }
 
 fn cells_for(weight: Weight) -> List<Text> {
