@@ -1,6 +1,6 @@
 // Converts every harvest to today's boundaries, season by season.
 import time { Date, Month }
-import ./carrying { descends_from, meets_split }
+import ./carrying { Carried, descends_from, is_shared_by_area, meets_split }
 import ./harvests { Harvest }
 import ./succession { Succession }
 
@@ -46,6 +46,15 @@ spec fn is_true_to(land: Succession, portion: Portion) -> Bool {
     and portion.kilos >= 0
 }
 
+// The portion is what its plot gets when the harvest is shared by area at every split.
+spec fn is_its_share(land: Succession, portion: Portion) -> Bool {
+  opaque
+  any carried: Carried {
+    is_shared_by_area(land, portion.origin, portion.harvest.kilos, carried)
+      and carried.shares.get(portion.plot) == portion.kilos
+  }
+}
+
 pub spec fn is_sound(land: Succession, season: Season) -> Bool {
   (every portion in season.portions { is_true_to(land, portion) })
     and every harvest in season.held_back {
@@ -60,6 +69,13 @@ pub fn convert(land: Succession, harvests: [Harvest], first_month: Month) -> Map
   }
 
   claim every _, season in result { is_sound(land, season) }
+
+  // Each share is of the right size, and in its own record's season.
+  claim every year, season in result {
+    every portion in season.portions {
+      is_its_share(land, portion) and season_of(portion.harvest.day, first_month) == year
+    }
+  }
 
   // No record is altered or made up on the way.
   claim every _, season in result {
@@ -81,7 +97,9 @@ pub fn convert(land: Succession, harvests: [Harvest], first_month: Month) -> Map
 fn Season.add(edit self, land: Succession, harvest: Harvest) {
   claim kilos_in(self) == kilos_in(old self) + harvest.kilos
   claim if is_sound(land, old self) { is_sound(land, self) }
-  claim every portion in @portions { portion.harvest == harvest or (old @portions).has(portion) }
+  claim every portion in @portions {
+    (portion.harvest == harvest and is_its_share(land, portion)) or (old @portions).has(portion)
+  }
 
   origin = land.plot_on(harvest.number, harvest.day) else {
     @held_back.push(harvest)
