@@ -14,8 +14,15 @@ pub data Ending { day: Date, heirs: List<Heir> } where heirs.size > 0
 // Retired land is a plot that has no number.
 pub data Plot { number: Text?, area: Area, since: Date, ending: Ending? }
 
+// As in 20210831. This puts days in order without relying on how the code compares them.
+spec fn in_digits(day: Date) -> Int { day.year * 10_000 + day.month * 100 + day.day }
+
 // A change takes effect as its day begins, so that day belongs to the new plot.
 pub fn Plot.goes_by(self, number: Str, day: Date) -> Bool {
+  spec has_begun = in_digits(@since) <= in_digits(day)
+  spec is_over = @ending is some(ending) and in_digits(ending.day) <= in_digits(day)
+  claim result == (@number == number and has_begun and not is_over)
+
   @number == number and @since <= day and not @has_ended_by(day)
 }
 
@@ -35,6 +42,13 @@ pub type Succession { pub readonly plots: List<Plot> = [] }
   // Ground only passes to later plots, so it never goes round in a circle.
   claim every at, plot in @plots {
     every heir in plot.heirs() { at < heir.plot < @plots.size }
+  }
+  // A plot's heirs begin on the day that it ends, so no day finds its ground on two plots, or none.
+  claim every plot in @plots {
+    if plot.ending is some(ending) {
+      plot.since <= ending.day
+        and every heir in ending.heirs { @plots[heir.plot].since == ending.day }
+    }
   }
   // Two plots never have the same number at the same time.
   claim every i, a in @plots {
@@ -76,8 +90,9 @@ pub fn Succession.draw(edit self, area: Area, day: Date) -> Size {
 }
 
 pub fn Succession.hand_over(edit self, plot: Size, take ending: Ending) {
-  require @plots[plot].ending is none
+  require @plots[plot].ending is none and @plots[plot].since <= ending.day
   require ending.heirs.all(heir => plot < heir.plot < @plots.size)
+  require ending.heirs.all(heir => @plots[heir.plot].since == ending.day)
 
   @plots[plot].ending = ending
 }
