@@ -9,10 +9,13 @@ import ./words { Words }
 pub data Piece { number: Text, area: Area }
 pub data Renaming { from: Text, to: Text }
 
+// With just one piece, a figure could pass through a split and not be an estimate.
+pub type Pieces = List<Piece> where it.size >= 2
+
 pub type Change =
   | survey(Piece)
   | resurvey(Piece)
-  | split(number: Text, pieces: List<Piece>)
+  | split(number: Text, pieces: Pieces)
   | merge(numbers: List<Text>, into: Text, area: Area?)
   | renumber(List<Renaming>)
   | move(area: Area, from: Text, to: Text)

@@ -1,5 +1,6 @@
 // Works out what one note does to the ground, and checks its areas.
 import time { Date }
+import ./meaning { all_differ, are_fields, area_on, draws, fits, gives, takes }
 import ./notes { Change, Piece }
 import ./succession { Area, Succession }
 
@@ -18,7 +19,63 @@ pub data Source { plot: Size, area: Area }
 // A plot to draw, and the ground that it's made of. It's retired land if it has no number.
 pub data Outline { number: Text?, area: Area, sources: List<Source>, new_ground: Int = 0 }
 
+// The outline is of a plot that the note draws, and has only ground that the note gives it.
+pub spec fn is_called_for(outline: Outline, land: Succession, day: Date, change: Change) -> Bool {
+  draws(land, day, change, outline.number, outline.area)
+    and are_distinct(outline.sources)
+    and every source in outline.sources {
+      land.plots.get(source.plot) is some(plot)
+        and plot.number is some(number)
+        and plot.goes_by(number, day)
+        and takes(change, number)
+        and gives(change, number, plot.area, outline.number, source.area)
+    }
+}
+
+pub spec fn are_distinct(sources: [Source]) -> Bool {
+  every i, a in sources {
+    every j, b in sources { i == j or a.plot != b.plot }
+  }
+}
+
+// If the note takes this plot, the outlines have all that it gives.
+pub spec fn is_used_up(
+  at: Size,
+  outlines: [Outline],
+  land: Succession,
+  day: Date,
+  change: Change,
+) -> Bool {
+  plot = land.plots.get(at) else return true
+  number = plot.number else return true
+  if not (plot.goes_by(number, day) and takes(change, number)) { return true }
+  (any it in outlines {
+    any source in it.sources { source.plot == at }
+  })
+    and every to: Text? {
+      every area: Int {
+        if gives(change, number, plot.area, to, area) {
+          any it in outlines {
+            it.number == to
+              and any source in it.sources { source.plot == at and source.area == area }
+          }
+        }
+      }
+    }
+}
+
 pub fn outline(land: Succession, day: Date, change: Change, tolerance: Tolerance) -> List<Outline> {
+  claim succeeds == fits(land, day, change, tolerance)
+  claim if succeeds {
+    every it in result { is_called_for(it, land, day, change) }
+  }
+
+  claim if succeeds {
+    every at, _ in land.plots { is_used_up(at, result, land, day, change) }
+  }
+
+  claim if succeeds and change is :survey(_) { result.size == 1 }
+
   match change {
     :survey(piece) => [
       Outline { number: piece.number, area: piece.area, sources: [], new_ground: piece.area },
@@ -49,18 +106,40 @@ pub fn outline(land: Succession, day: Date, change: Change, tolerance: Tolerance
   }
 }
 
-// Returns the whole of the field that has this number on this day.
+// The source is the whole of the field that has this number on this day.
+spec fn is_field(source: Source, land: Succession, number: Str, day: Date) -> Bool {
+  source.plot < land.plots.size
+    and source.area == land.plots[source.plot].area
+    and source.area == area_on(land, number, day)
+    and every at, plot in land.plots { plot.goes_by(number, day) == (at == source.plot) }
+}
+
 fn find(land: Succession, number: Str, day: Date) -> Source {
+  claim succeeds == (area_on(land, number, day) > 0)
+  claim if succeeds { is_field(result, land, number, day) }
+
   plot = land.plot_on(number, day) else fail Refusal.no_such_field(number)
   Source { plot, area: land.plots[plot].area }
 }
 
 fn find_each(land: Succession, numbers: [Text], day: Date) -> List<Source> {
+  claim succeeds == are_fields(land, numbers, day)
+  claim if succeeds { result.size == numbers.size and are_distinct(result) }
+  claim if succeeds {
+    every at, source in result { is_field(source, land, numbers[at], day) }
+  }
+
+  claim if succeeds {
+    result.sum(source => source.area) == numbers.sum(it => area_on(land, it, day))
+  }
+
   check_for_repeats(numbers)
   numbers.map(number => find(land, number, day))
 }
 
 fn check_for_repeats(numbers: [Text]) {
+  claim succeeds == all_differ(numbers)
+
   var seen = Set<Text>()
   for number in numbers {
     if not seen.add(number) { fail Refusal.named_twice(number) }

@@ -1,0 +1,150 @@
+// What a note means, for the claims. It's in terms of field numbers, and none of it is ever run.
+import time { Date }
+import ./notes { Change, Note }
+import ./succession { Ending, Plot, Succession }
+
+// Whether the note takes ground from the field that has this number.
+pub spec fn takes(change: Change, number: Str) -> Bool {
+  match change {
+    :survey(_) => false
+    :resurvey(piece) => number == piece.number
+    :split(field, _) | :add(_, field) | :retire(field, _) => number == field
+    :merge(fields, _, _) => fields.any(field => field == number)
+    :renumber(renamings) => renamings.any(it => it.from == number)
+    :move(_, giver, taker) => number == giver or number == taker
+  }
+}
+
+// Whether a field that the note takes, of area `whole`, gives `area` to the one that's numbered
+// `to` afterwards. Retired land has no number.
+pub spec fn gives(change: Change, number: Str, whole: Int, to: Text?, area: Int) -> Bool {
+  area > 0 and match change {
+    :survey(_) => false
+    :resurvey(_) | :add(_, _) => to == number and area == whole
+    :split(_, pieces) => pieces.any(piece => to == piece.number and area == piece.area)
+    :merge(_, merged, _) => to == merged and area == whole
+    :renumber(renamings) => area == whole and renamings.any(it => it.from == number and to == it.to)
+    :move(moved, giver, taker) => if number == giver {
+      (to == taker and area == moved) or (to == giver and area == whole - moved)
+    } else {
+      to == taker and area == whole
+    }
+    :retire(_, part) => (to is none and area == (part else whole))
+      or (to == number and area == whole - (part else whole))
+  }
+}
+
+pub spec fn area_on(land: Succession, number: Str, day: Date) -> Int {
+  if land.plot_on(number, day) is some(at) { land.plots[at].area } else { 0 }
+}
+
+// The fields that the note takes are there, each is named once, and the areas are near enough.
+pub spec fn fits(land: Succession, day: Date, change: Change, tolerance: Int) -> Bool {
+  match change {
+    :survey(_) => true
+    :resurvey(piece) => area_on(land, piece.number, day) > 0
+    :split(field, pieces) => area_on(land, field, day) > 0
+      and all_differ(pieces.map(it => it.number))
+      and is_near(pieces.sum(it => it.area), area_on(land, field, day), tolerance)
+    :merge(fields, _, stated) => are_fields(land, fields, day)
+      and if stated is some(area) {
+        is_near(area, fields.sum(it => area_on(land, it, day)), tolerance)
+      } else {
+        true
+      }
+    :renumber(renamings) => are_fields(land, renamings.map(it => it.from), day)
+    :move(moved, giver, taker) =>
+      giver != taker and area_on(land, giver, day) >= moved and area_on(land, taker, day) > 0
+    :add(_, field) | :retire(field, none) => area_on(land, field, day) > 0
+    :retire(field, some(part)) => area_on(land, field, day) >= part
+  }
+}
+
+pub spec fn are_fields(land: Succession, numbers: [Text], day: Date) -> Bool {
+  all_differ(numbers) and every number in numbers { area_on(land, number, day) > 0 }
+}
+
+pub spec fn all_differ(numbers: [Text]) -> Bool {
+  every i, a in numbers {
+    every j, b in numbers { i == j or a != b }
+  }
+}
+
+spec fn is_near(stated: Int, on_record: Int, percent: Int) -> Bool {
+  on_record * (100 - percent) <= stated * 100 <= on_record * (100 + percent)
+}
+
+// Whether the note draws a plot with this number and area.
+pub spec fn draws(land: Succession, day: Date, change: Change, number: Text?, area: Int) -> Bool {
+  match change {
+    :survey(piece) | :resurvey(piece) => number == piece.number and area == piece.area
+    :split(_, pieces) => pieces.any(piece => number == piece.number and area == piece.area)
+    :merge(_, merged, some(stated)) => number == merged and area == stated
+    :merge(fields, merged, none) =>
+      number == merged and area == fields.sum(it => area_on(land, it, day))
+    :renumber(renamings) =>
+      renamings.any(it => number == it.to and area == area_on(land, it.from, day))
+    :move(moved, giver, taker) => (number == giver and area == area_on(land, giver, day) - moved)
+      or (number == taker and area == area_on(land, taker, day) + moved)
+    :add(added, field) => number == field and area == area_on(land, field, day) + added
+    :retire(field, _) => gives(change, field, area_on(land, field, day), number, area)
+  }
+}
+
+// The plot ended on the note's day, and its heirs are just those that the note gives it, once each.
+pub spec fn ends_by(note: Note, plot: Plot, after: Succession, first_new: Int) -> Bool {
+  number = plot.number else return false
+  ending = plot.ending else return false
+  heirs = ending.heirs
+  ending.day == note.day
+    and (every heir in heirs { first_new <= heir.plot < after.plots.size })
+    and (every at in 1..heirs.size { heirs[at - 1].plot < heirs[at].plot })
+    and (every heir in heirs {
+      gives(note.change, number, plot.area, after.plots[heir.plot].number, heir.area)
+    })
+    and every to: Text? {
+      every area: Int {
+        if gives(note.change, number, plot.area, to, area) {
+          any heir in heirs { after.plots[heir.plot].number == to and heir.area == area }
+        }
+      }
+    }
+}
+
+// The note ended the fields that it takes, drew what it says, and changed nothing else.
+pub spec fn is_followed(note: Note, before: Succession, after: Succession) -> Bool {
+  opaque
+  first_new = before.plots.size
+  first_new <= after.plots.size
+    and (if note.change is :survey(_) { after.plots.size == first_new + 1 } else { true })
+    and (every at, plot in before.plots {
+      later = after.plots[at]
+      is_taken = plot.ending is none and plot.number is some(number) and takes(note.change, number)
+      later.number == plot.number
+        and later.area == plot.area
+        and later.since == plot.since
+        and if is_taken {
+          ends_by(note, later, after, first_new)
+        } else {
+          later.ending == plot.ending
+        }
+    })
+    and every at in first_new..after.plots.size {
+      plot = after.plots[at]
+      plot.since == note.day
+        and plot.ending is none
+        and draws(before, note.day, note.change, plot.number, plot.area)
+    }
+}
+
+// No note changes what a number meant on an earlier day.
+pub proof fn the_past_stays(
+  note: Note,
+  before: Succession,
+  after: Succession,
+  number: Str,
+  day: Date,
+) {
+  require is_followed(note, before, after) and day < note.day
+  claim after.plot_on(number, day) == before.plot_on(number, day)
+}
