@@ -1,7 +1,9 @@
 // Reconstructs the succession of fields, by following the notes in the order of their dates.
+import ./enacting { is_no_later }
+import ./meaning { fits, is_followed }
 import ./notes { Note }
 import ./redrawing { Outline, Refusal, Tolerance }
-import ./succession { Ending, Heir, NumberInUse, Succession }
+import ./succession { Succession }
 
 // What one note did. `difference` is the area that appeared, or went missing, between two surveys.
 pub data Step {
@@ -22,14 +24,36 @@ pub data Estate {
   land: Succession = Succession(),
   steps: List<Step> = [],
   refused: Refused? = none,
+
+  // The succession before any note, and then after each step.
+  versions: ProofOnly<List<Succession>> = proof_only([Succession()]),
+}
+
+// The land is what comes of following the steps' notes, one after another, from no plots at all.
+spec fn comes_of_its_notes(estate: Estate, tolerance: Tolerance) -> Bool {
+  versions = estate.versions
+  versions.size == estate.steps.size + 1
+    and versions[0].plots.is_empty()
+    and versions[estate.steps.size] == estate.land
+    and every at, step in estate.steps {
+      fits(versions[at], step.note.day, step.note.change, tolerance)
+        and is_followed(step.note, versions[at], versions[at + 1])
+    }
 }
 
 // Notes that share a date are followed in the order they were written. It stops at the first one
 // that it has to refuse, since every later note might then be about the wrong ground.
 pub fn reconstruct(notes: [Note], tolerance: Tolerance) -> Estate {
-  in_order = notes.sorted_by(note => note.day)
+  claim comes_of_its_notes(result, tolerance)
+  claim if result.refused is none { result.steps.map(step => step.note) == by_date(notes) }
+
+  in_order = by_date(notes)
   var estate = Estate {}
   for at, note in in_order {
+    invariant comes_of_its_notes(estate, tolerance)
+    invariant estate.steps.map(step => step.note) == in_order[..at]
+    invariant every later in at..in_order.size { is_no_later(estate.land, in_order[later].day) }
+
     estate.follow(note, tolerance) catch reason {
       // The note may be half done, so this starts again without it.
       return Estate { ..reconstruct(in_order[..at], tolerance), refused: Refused { note, reason } }
@@ -39,31 +63,46 @@ pub fn reconstruct(notes: [Note], tolerance: Tolerance) -> Estate {
   estate
 }
 
+spec fn are_in_line_order(notes: [Note]) -> Bool {
+  every later in 0..notes.size {
+    every at in 0..later { notes[at].line < notes[later].line }
+  }
+}
+
+fn by_date(notes: [Note]) -> List<Note> {
+  claim is_permutation(result, notes)
+  claim every later in 0..result.size {
+    every at in 0..later { result[at].day <= result[later].day }
+  }
+
+  // Notes that share a date keep the order of their lines.
+  claim if are_in_line_order(notes) {
+    every later in 0..result.size {
+      every at in 0..later {
+        result[at].day < result[later].day or result[at].line < result[later].line
+      }
+    }
+  }
+
+  notes.sorted_by(note => note.day)
+}
+
 fn Estate.follow(edit self, note: Note, tolerance: Tolerance) fails Refusal {
+  proved require is_no_later(@land, note.day)
+  claim if succeeds {
+    is_followed(note, old @land, @land) and is_no_later(@land, note.day)
+  }
+
+  claim if succeeds { fits(old @land, note.day, note.change, tolerance) }
+  claim if succeeds {
+    @versions == old @versions + [@land]
+      and @steps.map(it => it.note) == (old @steps).map(it => it.note) + [note]
+  }
+
   outlines = redrawing.outline(@land, note.day, note.change, tolerance)
-  var drawn = List<Size>(), heirs = Map<Size, List<Heir>>()
-  for outline in outlines {
-    plot = @land.draw(outline.area, note.day)
-    drawn.push(plot)
-    for source in outline.sources {
-      heirs.get_or_insert(source.plot, []).push(Heir { plot, area: source.area })
-    }
-  }
-
-  // Every old number is given up before any is given out, so that two fields can swap theirs.
-  for plot, its_heirs in heirs {
-    // allow(slow-guard): A plot has only a few heirs to check.
-    @land.hand_over(plot, Ending { day: note.day, heirs: its_heirs })
-  }
-
-  for at, outline in outlines {
-    number = outline.number else continue
-    @land.give_number(drawn[at], number) catch NumberInUse(clash) {
-      fail Refusal.number_in_use(clash.number)
-    }
-  }
-
-  @steps.push(step_for(@land, note, heirs.keys(), drawn, outlines))
+  (ended, drawn) = enacting.enact(edit @land, note, outlines)
+  @steps.push(step_for(@land, note, ended, drawn, outlines))
+  @versions = proof_only(@versions + [@land])
 }
 
 fn step_for(

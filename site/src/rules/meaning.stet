@@ -111,24 +111,26 @@ pub spec fn ends_by(note: Note, plot: Plot, after: Succession, first_new: Int) -
     }
 }
 
+// An earlier plot ended if the note takes it, and is otherwise just as it was.
+pub spec fn fares_by(note: Note, at: Size, before: Succession, after: Succession) -> Bool {
+  opaque
+  was = before.plots.get(at) else return false
+  plot = after.plots.get(at) else return false
+  is_taken = was.ending is none and was.number is some(number) and takes(note.change, number)
+  if not is_taken { return plot == was }
+  plot.number == was.number
+    and plot.area == was.area
+    and plot.since == was.since
+    and ends_by(note, plot, after, before.plots.size)
+}
+
 // The note ended the fields that it takes, drew what it says, and changed nothing else.
 pub spec fn is_followed(note: Note, before: Succession, after: Succession) -> Bool {
   opaque
   first_new = before.plots.size
   first_new <= after.plots.size
-    and (if note.change is :survey(_) { after.plots.size == first_new + 1 } else { true })
-    and (every at, plot in before.plots {
-      later = after.plots[at]
-      is_taken = plot.ending is none and plot.number is some(number) and takes(note.change, number)
-      later.number == plot.number
-        and later.area == plot.area
-        and later.since == plot.since
-        and if is_taken {
-          ends_by(note, later, after, first_new)
-        } else {
-          later.ending == plot.ending
-        }
-    })
+    and (note.change is not :survey(_) or after.plots.size == first_new + 1)
+    and (every at, _ in before.plots { fares_by(note, at, before, after) })
     and every at in first_new..after.plots.size {
       plot = after.plots[at]
       plot.since == note.day
