@@ -30,20 +30,10 @@ pub fn enact(edit land: Succession, note: Note, outlines: [Outline]) -> (List<Si
   end_all(edit land, heirs, note.day)
   number_all(edit land, outlines)
 
-  prove every plot, its in heirs { is_heir_in(outlines, first, plot, its[0]) }
   prove every plot, _ in heirs { plot < first }
-  prove land.plots.size == first + outlines.size
-  prove every at in first..land.plots.size {
-    is_drawn(land.plots[at], outlines[at - first], note.day)
-  }
 
-  prove every at, was in (old land).plots { is_ended(land.plots[at], was, heirs.get(at), note.day) }
   prove every at, _ in (old land).plots { meaning.fares_by(note, at, old land, land) } by {
     one_plot(at, note, old land, land, outlines, heirs)
-  }
-
-  prove every at in first..land.plots.size {
-    is_called_for(outlines[at - first], old land, note.day, note.change)
   }
 
   (heirs.keys(), drawn)

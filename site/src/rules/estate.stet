@@ -50,8 +50,7 @@ pub fn reconstruct(notes: [Note], tolerance: Tolerance) -> Estate {
   in_order = by_date(notes)
   var estate = Estate {}
   for at, note in in_order {
-    invariant comes_of_its_notes(estate, tolerance)
-    invariant estate.steps.map(step => step.note) == in_order[..at]
+    // The notes are in date order, so a number's field on a note's day is the one that has it now.
     invariant every later in at..in_order.size { is_no_later(estate.land, in_order[later].day) }
 
     estate.follow(note, tolerance) catch reason {

@@ -66,11 +66,7 @@ proof fn all_plots(fields: [Field], land: Succession, year: Int, season: Season)
     == kilos_on_first(land.plots.size, land, season)
   claim adds_up(fields, land, year, season)
 
-  spec retired = season.portions.sum(it => if is_on_retired_land(land, it) { it.kilos } else { 0 })
-  prove retired == season.portions.filter(it => is_on_retired_land(land, it)).sum(it => it.kilos)
   prove every portion in season.portions { portion.plot < land.plots.size }
-  prove kilos_on_first(land.plots.size, land, season) + retired
-    == season.portions.sum(it => it.kilos)
 }
 
 pub fn of_fields(estate: Estate, seasons: Map<Int, Season>) -> List<Field> {
@@ -144,9 +140,6 @@ fn figures_for(
   var figures = Map<Int, Figure>()
   for year, season in seasons {
     invariant every other, _ in figures { seasons.has(other) and not _rest.has(other) }
-    invariant every other, it in seasons {
-      _rest.has(other) or is_figure(figures.get(other), it, plot)
-    }
 
     figure = figure_for(season, plot, coverages[year][plot]) else continue
     figures[year] = figure

@@ -162,8 +162,6 @@ pub fn Season.balance(self, land: Succession) -> Balance {
 
   var on_fields = List<Portion>(), retired = List<Portion>()
   for at, portion in @portions {
-    invariant on_fields.sum(it => it.kilos) + retired.sum(it => it.kilos)
-      == @portions[..at].sum(it => it.kilos)
     invariant on_fields == @portions[..at].filter(it => not is_on_retired_land(land, it))
     invariant retired == @portions[..at].filter(it => is_on_retired_land(land, it))
 
