@@ -124,3 +124,14 @@ test "a remark, or a row that's been set aside, is skipped" {
   line = each("#", "#####", "#second cut of field 12", "# 41;2021-08-31;12;5", "#2021-08-31;12;5")
   expect weights("{line}\n2021-08-31;12;7") == [7_000]
 }
+
+test "a heading with years, numbering or a # in its titles is still a heading" {
+  heading = each(
+    "Corte;Quadra;kg 2021",
+    "Data 2021;Talhão 2021;kg 2021",
+    "1. Data;2. Talhão;3. kg",
+    "Cut #;Field;kg",
+  )
+  logbook = read("{heading}\n2021-08-31;12;3850", :point)
+  expect logbook.harvests == [] and logbook.problems.map(problem => problem.line) == [1, 2]
+}
