@@ -169,6 +169,37 @@ test "no row is read by the wrong headings" (sheets: Sheets, mark: DecimalMark) 
   _ = paste.read_back()
 }
 
+// What else a title may have in it.
+fn Separator.dressed(self, title: Str, place: Int) -> Text {
+  gap = if self == :space { "" } else { " " }
+  match Sim.below(4) {
+    0 => title
+    1 => "{title}{gap}2021"
+    2 => "{place}.{gap}{title}"
+    else => "{title}{gap}#"
+  }
+}
+
+test "no row is read by the headings before its own" (sheets: Sheets, mark: DecimalMark) {
+  var paste = Paste { mark }
+  for sheet in sheets {
+    var layout = draw_layout(sheet.separator)
+    for at, column in copy layout.columns {
+      odd = sheet.separator.one_of(odd_titles(column, layout.is_in_kilos))
+      title = if column != :extra and one_in(2) { odd } else { layout.titles[at] }
+      layout.titles[at] = sheet.separator.dressed(title, at + 1)
+    }
+
+    paste.lines.push(sheet.separator.join(layout.titles))
+    for weight in sheet.weights {
+      cells = paste.draw_row(layout, weight)
+      paste.lines.push(sheet.separator.join(cells))
+    }
+  }
+
+  _ = paste.read_back()
+}
+
 test "no row is read from cells that have slid along" (sheets: Sheets, mark: DecimalMark) {
   var paste = Paste { mark }
   for sheet in sheets {
