@@ -42,20 +42,20 @@ pub fn read(text: Str, mark: DecimalMark) -> Logbook {
       }
     } catch unreadable {
       logbook.problems.push(Problem { line: line.number, message: unreadable.message })
-      if might_be_heading(if line.has_text() { line.text } else { line.whole }) {
-        heading = :unclear(line.number)
-      }
+      if might_be_heading(line) { heading = :unclear(line.number) }
     }
   }
 
   logbook
 }
 
+const separators = ascii_set("\t;, ")
+
 // A row's first cell may be a ticket such as #41, or a spreadsheet's #N/A, and a heading's may
 // be #. But a # before a date is someone setting that row aside.
 fn passes_for_remark(line: Str) -> Bool {
   rest = unicode.trim(line).strip_prefix("#") else return false
-  cells = rest.split_in(ascii_set("\t;, "))
+  cells = rest.split_in(separators)
   if rest.starts_with(" ") or figures.read_date(cells[0]) is not none { return false }
   cells.count(is_figure) >= 2 or cells.count(names_column) >= 2
 }
@@ -118,11 +118,8 @@ fn separator_in(line: Str) -> csv.Separator? {
   if line.has('\t') { return '\t' }
   if line.has(';') { return ';' }
   (before, after) = line.cut(',')
-  if after is none or before.words().list().size == 3 and before.trim()[0].is_digit() {
-    return none
-  }
-
-  ','
+  is_spaced = before.words().list().size == 3 and before.trim()[0].is_digit() and has_date(line)
+  if after is none or is_spaced { none } else { ',' }
 }
 
 const date_words: [Str] = ["date", "day", "data", "dia"]
@@ -152,10 +149,37 @@ fn read_heading(cells: [Text]) -> Columns? {
 }
 
 // Tells a heading that can't be read from a faulty row, a subtotal or a caption.
-fn might_be_heading(line: Str) -> Bool {
-  cells = rough_cells(line)
+fn might_be_heading(line: reading.Line) -> Bool {
+  if is_mostly_titles(line.whole) { return true }
+
+  cells = rough_cells(if line.has_text() { line.text } else { line.whole })
   if cells.any(is_figure) { return cells.count(names_column) >= 2 }
   cells.any(names_column) or cells.count(cell => not has_digit(cell) and has_word(cell)) >= 3
+}
+
+// A title may be in any language, and have a year, a numbering or a # in it.
+fn is_mostly_titles(line: Str) -> Bool {
+  filled = rough_cells(line).filter(cell => not cell.is_blank())
+  if filled.size < 3 or has_date(line) { return false }
+  if words_in(filled[0]).first() is some("total" | "subtotal") and filled.any(is_figure) {
+    return false
+  }
+
+  titles = filled.count(could_be_title)
+  titles >= 2 and titles > filled.count(cell => has_digit(cell) and not could_be_title(cell))
+}
+
+// A field's number may have a letter too, and a spreadsheet's errors start with #.
+fn could_be_title(cell: Str) -> Bool {
+  words_in(cell).sum(word => word.size) >= 2 and not cell.trim().starts_with("#")
+}
+
+// Even 31/02/21 marks its line as a row.
+fn has_date(line: Str) -> Bool {
+  line.split_in(separators).any(cell => {
+    parts = cell.split_in(ascii_set("-/."))
+    parts.size == 3 and is_figure(parts[0]) and is_figure(parts[2])
+  })
 }
 
 // For a line that can't be read. Its fault may be in its quotation marks, so they aren't heeded.

@@ -86,7 +86,16 @@ test "rows are reported until the headings above them can be read" {
 }
 
 test "a subtotal, a caption or a faulty row doesn't stop the rows below it" {
-  line = each("Total;;5000 t", "Safra 2021", "Total", ";;", "31/02/2021;12;5;wet;late;burnt")
+  line = each(
+    "Total;;5000 t",
+    "Safra 2021",
+    "Total",
+    ";;",
+    "31/02/2021;12;5;wet;late;burnt",
+    "Subtotal;Talhão 12;5000",
+    "31/ago/21;Talhão 12;5 ton",
+    ";12A;5;RB867515;wet",
+  )
   logbook = read("date;field;kg\n{line}\n2021-08-31;12;7", :point)
   expect logbook.harvests.map(harvest => harvest.kilos) == [7] and logbook.problems.size == 1
 }
