@@ -144,3 +144,9 @@ test "a heading with years, numbering or a # in its titles is still a heading" {
   logbook = read("{heading}\n2021-08-31;12;3850", :point)
   expect logbook.harvests == [] and logbook.problems.map(problem => problem.line) == [1, 2]
 }
+
+test "a row that starts with a spreadsheet's error is reported, whatever its field's cell has" {
+  row = each("########;T12;3850", "#N/A;#N/A;3850", "#REF!\t\t3850", "#N/D #N/D 3850")
+  expect problems(row)
+    == ["1: A # starts a remark. Take it out if this line counts, or else put a space after it."]
+}

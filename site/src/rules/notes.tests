@@ -68,3 +68,14 @@ test "a change is described in the past tense" {
   expect change_in("merge 7, 8, 9 into 7")?.describe(:point) == "7, 8 and 9 merged into 7"
   expect change_in("move 4.5 ha from 9 to 10")?.describe(:comma) == "4,5 ha moved from 9 to 10"
 }
+
+test "a # before a number doesn't hide a note, or the rest of one" {
+  note = each("#3 2020-01-01 renumber 1 as 2", "2020-01-01 renumber 3 as 4, #5 as 3")
+  expect problem_in(note)
+    == "A # starts a remark. Take it out if this line counts, or else put a space after it."
+}
+
+test "a note can be set aside, or have a remark, with no space after the #" {
+  notebook = read("#2020-01-01 retire 4\n#01/01/2020: retire 4\n2020-01-01 retire 5 #dam", :point)
+  expect notebook.problems == [] and notebook.notes.map(note => note.remark) == ["dam"]
+}
