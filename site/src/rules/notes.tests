@@ -79,3 +79,21 @@ test "a note can be set aside, or have a remark, with no space after the #" {
   notebook = read("#2020-01-01 retire 4\n#01/01/2020: retire 4\n2020-01-01 retire 5 #dam", :point)
   expect notebook.problems == [] and notebook.notes.map(note => note.remark) == ["dam"]
 }
+
+test "a # before any figure of any kind of note is reported" {
+  words = each(
+    "survey 12 at 48 ha",
+    "resurvey 12 at 48 ha",
+    "split 12 into 1 30 ha, 2 18 ha, T3 0.2 ha",
+    "merge 7, 8 into 7 60 ha",
+    "renumber 3 as 4, T5 as 3, 6 as 7",
+    "move 4 ha from 9 to 10",
+    "add 2 ha to 5",
+    "retire 3 ha from 5",
+  ).split_text(" ")
+  for at, word in words {
+    if not word.bytes.any(byte => byte.is_digit()) { continue }
+    notebook = read("2020-01-01 {words[..at].join(" ")} #{words[at..].join(" ")}", :point)
+    expect notebook.notes == [] and notebook.problems.size == 1
+  }
+}

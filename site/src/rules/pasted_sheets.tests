@@ -36,7 +36,10 @@ const extra_titles: [Str] = [
 ]
 
 const extra_cells: [Str] = ["RB867515", "850", "80.5", "80,5", "wet, late", "2020-01-01", "t", ""]
-const numbers: [(Str, Str)] = [("12", "12"), ("012a", "12A"), ("3-07", "3-07"), ("300", "300")]
+
+const numbers: [(Str, Str)] = [
+  ("12", "12"), ("012a", "12A"), ("3-07", "3-07"), ("300", "300"), ("t12", "T12"),
+]
 
 fn one_in(chances: Int) -> Bool { Sim.below(chances) == chances - 1 }
 
@@ -215,13 +218,35 @@ test "no row is read from cells that have slid along" (sheets: Sheets, mark: Dec
   _ = paste.read_back()
 }
 
+const hashed_cells: [Str] = ["#41", "#N/A", "#REF!", "########"]
+
 test "no row is lost to a # in one of its cells" (sheets: Sheets, mark: DecimalMark) {
   var paste = Paste { mark }
   for sheet in sheets {
     layout = paste.start_sheet(sheet.separator)
     for weight in sheet.weights {
       var cells = paste.draw_row(layout, weight)
-      cells[Sim.below(cells.size)] = sim.one_of(["#41", "#N/A", "#REF!", "########"])
+      cells[Sim.below(cells.size)] = sim.one_of(hashed_cells)
+      paste.lines.push(sheet.separator.join(cells))
+    }
+  }
+
+  _ = paste.read_back()
+}
+
+test "no weight is lost, however many cells beside it are errors" (
+  sheets: Sheets,
+  mark: DecimalMark,
+) {
+  var paste = Paste { mark }
+  for sheet in sheets {
+    layout = paste.start_sheet(sheet.separator)
+    for weight in sheet.weights {
+      var cells = paste.draw_row(layout, weight)
+      for at, column in layout.columns {
+        if column != :weight and not one_in(3) { cells[at] = sim.one_of(hashed_cells + [""]) }
+      }
+
       paste.lines.push(sheet.separator.join(cells))
     }
   }
