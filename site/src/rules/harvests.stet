@@ -28,11 +28,7 @@ pub fn read(text: Str, mark: DecimalMark) -> Logbook {
   for line in reading.all_lines(text) {
     if not line.has_text() and not passes_for_remark(line.whole) { continue }
     {
-      if not line.has_text() {
-        fail Unreadable {
-          message: "A # starts a remark. Take it out if this line counts, or else put a space after it.",
-        }
-      }
+      if not line.has_text() { fail reading.stray_hash() }
 
       cells = cells_of(line.text)
       if read_heading(cells) is some(columns) {
@@ -57,7 +53,8 @@ fn passes_for_remark(line: Str) -> Bool {
   rest = unicode.trim(line).strip_prefix("#") else return false
   cells = rest.split_in(separators)
   if rest.starts_with(" ") or figures.read_date(cells[0]) is not none { return false }
-  cells.count(is_figure) >= 2 or cells.count(names_column) >= 2
+  is_error = rest.starts_with("###") or cells[0].bytes.any(c => c is '/' | '!' | '?')
+  cells.count(has_digit) >= (if is_error { 1 } else { 2 }) or cells.count(names_column) >= 2
 }
 
 fn read_row(line: reading.Line, cells: [Text], heading: Heading, mark: DecimalMark) -> Harvest {
@@ -118,7 +115,8 @@ fn separator_in(line: Str) -> csv.Separator? {
   if line.has('\t') { return '\t' }
   if line.has(';') { return ';' }
   (before, after) = line.cut(',')
-  is_spaced = before.words().list().size == 3 and before.trim()[0].is_digit() and has_date(line)
+  starts_like_row = has_date(before) or (is_figure(before) and has_date(line))
+  is_spaced = starts_like_row and before.words().list().size == 3 and not before.has('"')
   if after is none or is_spaced { none } else { ',' }
 }
 

@@ -1,6 +1,7 @@
 // Reads the dated notes that say which hectares went where.
 import text_search
 import time { Date }
+import ./field_number
 import ./figures { DecimalMark, hectares, listed }
 import ./reading { Problem }
 import ./succession { Area }
@@ -28,7 +29,8 @@ pub data Notebook { notes: List<Note> = [], problems: List<Problem> = [] }
 
 pub fn read(text: Str, mark: DecimalMark) -> Notebook {
   var notebook = Notebook {}
-  for line in reading.lines_of(text) {
+  for line in reading.all_lines(text) {
+    if not line.has_text() and not has_hashed_number(line) { continue }
     note = read_note(line, mark) catch unreadable {
       notebook.problems.push(Problem { line: line.number, message: unreadable.message })
       continue
@@ -40,7 +42,16 @@ pub fn read(text: Str, mark: DecimalMark) -> Notebook {
   notebook
 }
 
+// In "#5", the # may only mean "number". But one before a date is someone setting that note aside.
+fn has_hashed_number(line: reading.Line) -> Bool {
+  rest = line.whole.cut('#').1 else return false
+  word = rest.split_in(ascii_set(" \t,:;()"))[0]
+  field_number.read(word) is not none and figures.read_date(word) is none
+}
+
 fn read_note(line: reading.Line, mark: DecimalMark) -> Note {
+  if has_hashed_number(line) { fail reading.stray_hash() }
+
   var words = Words(line.text, mark)
   day = reading.date(words.next())
   change = read_change(edit words)

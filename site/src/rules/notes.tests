@@ -60,7 +60,8 @@ test "a split needs two pieces, and a merger two fields" {
 
 test "every line is either a note or a problem" (text: Text) {
   notebook = read("2020-01-01 split 1 into {text}", :point)
-  lines = reading.lines_of("2020-01-01 split 1 into {text}")
+  lines = reading.all_lines("2020-01-01 split 1 into {text}")
+    .filter(line => line.has_text() or has_hashed_number(line))
   expect notebook.notes.size + notebook.problems.size == lines.size
 }
 

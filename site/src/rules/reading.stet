@@ -24,12 +24,15 @@ pub fn all_lines(text: Str) -> List<Line> {
   lines
 }
 
-// Leaves out the lines that are blank, or that have only a remark.
-pub fn lines_of(text: Str) -> List<Line> { all_lines(text).filter(line => line.has_text()) }
-
 pub fn expected(wanted: Str, found: Str) -> Unreadable {
   instead = if found.is_empty() { "it's missing" } else { "found “{found}”" }
   Unreadable { message: "Expected {wanted}, but {instead}." }
+}
+
+pub fn stray_hash() -> Unreadable {
+  Unreadable {
+    message: "A # starts a remark. Take it out if this line counts, or else put a space after it.",
+  }
 }
 
 pub fn date(text: Str) -> Date {
