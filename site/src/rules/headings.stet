@@ -1,0 +1,104 @@
+// Finds a sheet's columns by their titles.
+import text_search
+import ./cells { has_date, has_digit, is_figure, rough_cells }
+import ./figures { Unit }
+import ./reading
+
+// Where each cell is in a row. The defaults are for rows that have no heading above them.
+pub data Columns {
+  date: Size = 0,
+  field: Size = 1,
+  weight: Size = 2,
+  unit: Unit = :tonnes,
+  count: Size = 3,
+}
+
+const date_words: [Str] = ["date", "day", "data", "dia"]
+const field_words: [Str] = ["field", "talhao"]
+const tonne_words: [Str] = ["tonnes", "tons", "tonnage", "toneladas", "ton", "t"]
+const kilo_words: [Str] = ["kg", "kilograms", "kilos", "quilos"]
+
+pub fn read_heading(cells: [Text]) -> Columns? {
+  if cells.any(cell => figures.read_date(cell) is not none) { return none }
+
+  // A cell with a digit names no column, or a row such as "dia 5; talhão 12; 300 t" would be
+  // skipped.
+  titles = cells.map(cell => if has_digit(cell) { [] } else { words_in(cell) })
+  date = try only_column(titles, date_words)
+  field = try only_column(titles, field_words)
+  unscaled =
+    List.filled_by(cells.size, at => if is_scaled(cells[at]) { List<Text>() } else { titles[at] })
+  weight = try only_column(unscaled, tonne_words + kilo_words)
+  if Set.of([date, field, weight]).size < 3 { return none }
+  Columns {
+    date,
+    field,
+    weight,
+    unit: if titles[weight].any(word => kilo_words.has(word)) { :kilograms } else { :tonnes },
+    count: cells.size,
+  }
+}
+
+// Tells a heading that can't be read from a faulty row, a subtotal or a caption.
+pub fn might_be_heading(line: reading.Line) -> Bool {
+  if is_mostly_titles(line.whole) { return true }
+
+  cells = rough_cells(if line.has_text() { line.text } else { line.whole })
+  if cells.any(is_figure) { return cells.count(names_column) >= 2 }
+  cells.any(names_column) or cells.count(cell => not has_digit(cell) and has_word(cell)) >= 3
+}
+
+// A title may be in any language, and have a year, a numbering or a # in it.
+fn is_mostly_titles(line: Str) -> Bool {
+  filled = rough_cells(line).filter(cell => not cell.is_blank())
+  if filled.size < 3 or has_date(line) { return false }
+  if words_in(filled[0]).first() is some("total" | "subtotal") and filled.any(is_figure) {
+    return false
+  }
+
+  titles = filled.count(could_be_title)
+  titles >= 2 and titles > filled.count(cell => has_digit(cell) and not could_be_title(cell))
+}
+
+// A field's number may have a letter too, and a spreadsheet's errors start with #.
+fn could_be_title(cell: Str) -> Bool {
+  words_in(cell).sum(word => word.size) >= 2 and not cell.trim().starts_with("#")
+}
+
+pub fn names_column(cell: Str) -> Bool {
+  names = date_words + field_words + tonne_words + kilo_words
+  not has_digit(cell) and words_in(cell).any(word => names.has(word))
+}
+
+fn has_word(cell: Str) -> Bool { not words_in(cell).is_empty() }
+
+const not_letters = ascii_set_where(c => c is not 'a'..='z')
+
+fn words_in(title: Str) -> List<Text> {
+  text_search.fold(title)
+    .split_in(not_letters)
+    .filter(word => not word.is_empty())
+    .map(word => Text(word))
+}
+
+const scaling_words: [Str] = ["per", "por", "thousand", "thousands", "mil", "milhares"]
+
+// A title such as "R$/t" or "mil t" names a unit, but its figures aren't weights in that unit.
+fn is_scaled(title: Str) -> Bool {
+  title.has('/') or title.has('%') or words_in(title).any(word => scaling_words.has(word))
+}
+
+// A title such as "t/ha", "sugar kg/t" or "field area" has one of the words, but is about something
+// else.
+const other_subjects: [Str] = ["ha", "hectare", "hectares", "area", "atr"]
+
+fn only_column(titles: [List<Text>], names: [Str]) -> Size? {
+  var found = List<Size>()
+  for at, title in titles {
+    if title.any(word => other_subjects.has(word)) { continue }
+    if title.has("kg") and title.has("t") { continue }
+    if title.any(word => names.has(word)) { found.push(at) }
+  }
+
+  if found.size == 1 { found[0] } else { none }
+}
