@@ -150,3 +150,12 @@ test "a row that starts with a spreadsheet's error is reported, whatever its fie
   expect problems(row)
     == ["1: A # starts a remark. Take it out if this line counts, or else put a space after it."]
 }
+
+test "a tare, a planting date or today's number isn't taken for the harvest's" {
+  expect problems("data;talhão;peso líquido;tara (t)\n2021-08-31;12;3850;1400").first()
+    == "1: If “tara (t)” is the cane that was cut, call it “tonnes” or “kg”. If not, give that title to the right column, and rename this one."
+  expect problems("Data de plantio;Corte;Talhão;t\n2018-03-01;2021-08-31;12;3850").first()
+    == "1: If “Data de plantio” is the day of the harvest, call it “date”. If not, give that title to the right column, and rename this one."
+  expect problems("Data;Gleba;Talhão atual;t\n2021-08-31;14;12;3850").first()
+    == "1: If “Talhão atual” is the field's number on that day, call it “field”. If not, give that title to the right column, and rename this one."
+}
