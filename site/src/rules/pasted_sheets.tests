@@ -172,6 +172,34 @@ test "no row is read by the wrong headings" (sheets: Sheets, mark: DecimalMark) 
   _ = paste.read_back()
 }
 
+// Each has the word that a column is known by, but is about something else.
+table lookalike_titles(column: Column) -> List<Text> {
+  :date  => ["Data de plantio", "Invoice date", "Dia da queima", "payment_date"]
+  :field => ["Talhão atual", "New field", "Field yield", "old_field"]
+  else   => ["tara (t)", "Açúcar (kg)", "Gross tonnes", "Estimativa t", "R$ ton", "$ t", "milhões de t", "short_tons"]
+}
+
+test "no row is read from a column that only looks right" (sheets: Sheets, mark: DecimalMark) {
+  var paste = Paste { mark }
+  for sheet in sheets {
+    var layout = draw_layout(sheet.separator)
+    column = sim.one_of([Column.date, :field, :weight])
+    if one_in(2) {
+      layout.titles[layout.columns.find(column) else panic("each is there")] = "Colheita"
+    }
+
+    lookalike = sheet.separator.one_of(lookalike_titles(column).map(it => it[..]))
+    paste.lines.push(sheet.separator.join(layout.titles + [lookalike]))
+    for weight in sheet.weights {
+      var cells = paste.draw_row(layout, weight)
+      cells.push(if column == :date { "2001-01-01" } else { "77" })
+      paste.lines.push(sheet.separator.join(cells))
+    }
+  }
+
+  _ = paste.read_back()
+}
+
 // What else a title may have in it.
 fn Separator.dressed(self, title: Str, place: Int) -> Text {
   gap = if self == :space { "" } else { " " }
