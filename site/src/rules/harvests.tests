@@ -159,3 +159,13 @@ test "a tare, a planting date or today's number isn't taken for the harvest's" {
   expect problems("Data;Gleba;Talhão atual;t\n2021-08-31;14;12;3850").first()
     == "1: If “Talhão atual” is the field's number on that day, call it “field”. If not, give that title to the right column, and rename this one."
 }
+
+test "a title may say more about its own column" {
+  heading = each(
+    "Data da colheita;Nº do talhão;Produção de cana (t)",
+    "Data/hora da pesagem;Cód. talhão;Peso líq. (ton)",
+    "harvest_date;field_id;net_weight_t",
+    "Date (dd/mm/yyyy);Field number;Metric tons",
+  )
+  expect weights("{heading}\n2021-08-31;12;7") == [7_000]
+}

@@ -2,7 +2,7 @@
 import text_search
 import ./cells { has_date, has_digit, is_figure, rough_cells }
 import ./figures { Unit }
-import ./reading
+import ./reading { Unreadable }
 
 // Where each cell is in a row. The defaults are for rows that have no heading above them.
 pub data Columns {
@@ -18,6 +18,33 @@ const field_words: [Str] = ["field", "talhao"]
 const tonne_words: [Str] = ["tonnes", "tons", "tonnage", "toneladas", "ton", "t"]
 const kilo_words: [Str] = ["kg", "kilograms", "kilos", "quilos"]
 
+// Any other word may make a title about something else, as in "tara (t)" or "planting date".
+const harmless_words: [Str] = [
+  "of", "the", "in", "de", "do", "da", "em", "cane", "sugarcane", "cana", "harvest", "harvested",
+  "colheita", "colhida", "colhidas", "colhido", "cut", "corte", "cortada", "cortadas", "delivery",
+  "delivered", "entrega", "entregue", "entregues", "weighing", "pesagem",
+]
+
+const date_details: [Str] = ["time", "hora", "and", "e", "dd", "mm", "yyyy", "aaaa"]
+
+const field_details: [Str] = [
+  "number", "numero", "num", "no", "nr", "n", "code", "codigo", "cod", "id", "gleba",
+]
+
+const weight_details: [Str] = [
+  "weight", "peso", "net", "liquido", "liquida", "liquidas", "liq", "metric", "total", "production",
+  "producao", "quantity", "quantidade", "qtd", "qtde",
+]
+
+fn insist_on_plain(title: Str, known: [Str], meaning: Str, plain: Str) {
+  words = words_in(title.replace("º", " ").replace("°", " ").replace("\u{a0}", " "))
+  is_known = words.all(word => known.has(word) or harmless_words.has(word))
+  if is_known and not title.has('$') { return }
+  fail Unreadable {
+    message: "If “{title}” is {meaning}, call it {plain}. If not, give that title to the right column, and rename this one.",
+  }
+}
+
 pub fn read_heading(cells: [Text]) -> Columns? {
   if cells.any(cell => figures.read_date(cell) is not none) { return none }
 
@@ -30,6 +57,20 @@ pub fn read_heading(cells: [Text]) -> Columns? {
     List.filled_by(cells.size, at => if is_scaled(cells[at]) { List<Text>() } else { titles[at] })
   weight = try only_column(unscaled, tonne_words + kilo_words)
   if Set.of([date, field, weight]).size < 3 { return none }
+
+  insist_on_plain(cells[date], date_words + date_details, "the day of the harvest", "“date”")
+  insist_on_plain(
+    cells[field],
+    field_words + field_details,
+    "the field's number on that day",
+    "“field”",
+  )
+  insist_on_plain(
+    cells[weight],
+    tonne_words + kilo_words + weight_details,
+    "the cane that was cut",
+    "“tonnes” or “kg”",
+  )
   Columns {
     date,
     field,
