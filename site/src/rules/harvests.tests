@@ -169,3 +169,10 @@ test "a title may say more about its own column" {
   )
   expect weights("{heading}\n2021-08-31;12;7") == [7_000]
 }
+
+test "a weight that's typed below a pasted sheet doesn't spill into its spare column" {
+  row = each("2021-08-31,12,3,850", "2021-08-31 12 3 850")
+  expect problems("date;field;t;remark\n{row}")
+    == ["2: A figure may be cut in two here. Put tabs or semicolons between the cells."]
+  expect weights("date;field;t;remark\n2021-08-31,12,3850\n2021-08-31,12,7,") == [3_850_000, 7_000]
+}
