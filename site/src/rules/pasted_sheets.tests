@@ -246,6 +246,22 @@ test "no row is read from cells that have slid along" (sheets: Sheets, mark: Dec
   _ = paste.read_back()
 }
 
+test "no row that's typed below a pasted sheet is misread" (sheets: Sheets, mark: DecimalMark) {
+  var paste = Paste { mark }
+  for sheet in sheets {
+    layout = paste.start_sheet(sheet.separator)
+    for weight in sheet.weights {
+      // A typist uses no quotation marks, and stops once the three cells that matter are there.
+      cells = paste.draw_row(layout, weight)
+      last = layout.columns.find_last_where(column => column != :extra) else panic("each is there")
+      typed = sim.one_of(Separator.all.filter(it => it != sheet.separator))
+      paste.lines.push(cells[..last + 1].join(typed.symbol))
+    }
+  }
+
+  _ = paste.read_back()
+}
+
 const hashed_cells: [Str] = ["#41", "#N/A", "#REF!", "########"]
 
 test "no row is lost to a # in one of its cells" (sheets: Sheets, mark: DecimalMark) {
