@@ -12,11 +12,11 @@ pub data Harvest { key line: Int, day: Date, number: Text, kilos: Int } where ki
 pub data Logbook { harvests: List<Harvest> = [], problems: List<Problem> = [] }
 
 // Under a heading that can't be read, a row could have its cells in any order, and in either unit.
-type Heading = known(Columns) | unclear(line: Int)
+type Heading = known(Columns, csv.Separator?) | unclear(line: Int)
 
 // A heading may come anywhere, so that several sheets can be pasted one below another.
 pub fn read(text: Str, mark: DecimalMark) -> Logbook {
-  var logbook = Logbook {}, heading = Heading.known(Columns {})
+  var logbook = Logbook {}, heading = Heading.known(Columns {}, none)
   for line in reading.all_lines(text) {
     if not line.has_text() and not passes_for_remark(line.whole) { continue }
     {
@@ -24,7 +24,7 @@ pub fn read(text: Str, mark: DecimalMark) -> Logbook {
 
       cells = cells_of(line.text)
       if read_heading(cells) is some(columns) {
-        heading = :known(columns)
+        heading = :known(columns, separator_in(line.text))
       } else {
         logbook.harvests.push(read_row(line, cells, heading, mark))
       }
@@ -54,8 +54,8 @@ fn read_row(line: reading.Line, cells: [Text], heading: Heading, mark: DecimalMa
     }
   }
 
-  columns = match heading {
-    :known(found) => found
+  (columns, sheets_separator) = match heading {
+    :known(found, separator) => (found, separator)
     :unclear(above) => fail Unreadable {
       message: "Mend the headings on line {above} first, or put “# ” before that line if it has none.",
     }
@@ -75,9 +75,19 @@ fn read_row(line: reading.Line, cells: [Text], heading: Heading, mark: DecimalMa
     kilos: reading.amount(cells.get(columns.weight) else "", columns.unit, mark),
   }
 
-  if may_have_slid(cells.size, separator_in(line.text), columns) {
+  separator = separator_in(line.text)
+  if may_have_slid(cells.size, separator, columns) {
     fail Unreadable {
       message: "Expected {columns.count} cells, but found {cells.size}. Put tabs or semicolons between the cells.",
+    }
+  }
+
+  // A row with another separator than its heading's was typed, so it won't have quoted 3,850.
+  is_typed = separator != sheets_separator and separator is none | some(',')
+  spare_cells = cells[max(columns.date, max(columns.field, columns.weight)) + 1..]
+  if is_typed and spare_cells.any(cell => not cell.is_empty()) {
+    fail Unreadable {
+      message: "A figure may be cut in two here. Put tabs or semicolons between the cells.",
     }
   }
 
