@@ -98,3 +98,11 @@ test "a # before any figure of any kind of note is reported" {
     expect notebook.notes == [] and notebook.problems.size == 1
   }
 }
+
+test "no field's number is made of half an area, or by dropping its letter" {
+  expect problem_in("2020-01-01 medir talhão 48,5 ha")
+    == "Expected a field number and then its area, but found “48,5”."
+  expect change_in("dividir 12 em 60,50 ha, 39,50 ha", mark: :comma) is none
+  expect problem_in("2020-01-01 retire 12 E")
+    == "Expected the note's end, or # and a remark, but found “E”."
+}
