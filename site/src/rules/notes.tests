@@ -106,3 +106,35 @@ test "no field's number is made of half an area, or by dropping its letter" {
   expect problem_in("2020-01-01 retire 12 E")
     == "Expected the note's end, or # and a remark, but found “E”."
 }
+
+// F stands for a field's number, and A for an area.
+const forms: [Str] = [
+  "survey F A",
+  "resurvey F A",
+  "split F into F A , F A e F A",
+  "merge F , F and F into F",
+  "merge F e F into F A",
+  "renumber F as F , F as F and F as F",
+  "move A from F to F",
+  "add A to F",
+  "retire F",
+  "retire A from F",
+]
+
+fn written_out(words: [Str], area: Str) -> Text {
+  words.join(" ").replace("F", "12").replace("A", "{area} ha").replace(" ,", ",")
+}
+
+test "any note is reported if a number is missing before its area, or has come apart" {
+  words = each(forms).split_text(" ")
+  (area, mark) = each(("30,5", DecimalMark.comma), ("1,200", DecimalMark.point))
+  expect change_in(written_out(words, area), mark: mark) is not none
+  for at, word in words {
+    if word != "F" { continue }
+    for slip in ["12 D", "12 E", ""] {
+      if slip.is_empty() and words.get(at + 1) != "A" { continue }
+      note = written_out(words[..at] + [slip] + words[at + 1..], area)
+      expect (note, change_in(note, mark: mark) is none) == (note, true)
+    }
+  }
+}
