@@ -65,6 +65,7 @@ fn read_note(line: reading.Line, mark: DecimalMark) -> Note {
 const into: [Str] = ["into", "as", "to", "em", "como", "para", "no"]
 const to: [Str] = ["to", "into", "para", "ao", "a"]
 const from: [Str] = ["from", "of", "de", "do"]
+const conjunction: [Str] = ["and", "e"]
 const at: [Str] = ["at", "as", "is", "with", "com"]
 
 fn read_change(edit words: Words) -> Change {
@@ -94,8 +95,12 @@ fn read_piece(edit words: Words) -> Piece {
 fn read_split(edit words: Words) -> Change {
   number = words.number()
   words.insist_on(into)
-  var pieces: List<Piece> = [read_piece(edit words), read_piece(edit words)]
-  while not words.is_done() { pieces.push(read_piece(edit words)) }
+  var pieces: List<Piece> = [read_piece(edit words)]
+  while pieces.size < 2 or not words.is_done() {
+    words.accept(conjunction)
+    pieces.push(read_piece(edit words))
+  }
+
   :split(number, pieces)
 }
 
@@ -104,6 +109,7 @@ fn read_merge(edit words: Words) -> Change {
   var numbers: List<Text> = [words.number()]
   while not words.accept(into) {
     if words.is_done() { words.insist_on(into) }
+    words.accept(conjunction)
     numbers.push(words.number())
   }
 
@@ -124,6 +130,7 @@ fn read_renumbering(edit words: Words) -> Change {
     words.insist_on(into)
     renamings.push(Renaming { from: earlier, to: words.number() })
     if words.is_done() { return :renumber(renamings) }
+    words.accept(conjunction)
   }
 }
 

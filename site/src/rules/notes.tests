@@ -50,7 +50,7 @@ test "a note that can't be read says what was expected" {
   expect problem_in("2020-01-01 survey 1 at 40 acres")
     == "Expected an area such as 30 ha, but found “40”."
   expect problem_in("2020-01-01 retire 5 and 6")
-    == "Expected the note's end, or # and a remark, but found “6”."
+    == "Expected the note's end, or # and a remark, but found “and”."
 }
 
 test "a split needs two pieces, and a merger two fields" {

@@ -5,7 +5,7 @@ import ./reading
 import ./succession { Area }
 
 const spacing = ascii_set(" \t():;+")
-const filler: List<Text> = ["and", "field", "fields", "e", "talhao", "talhoes"]
+const filler: List<Text> = ["field", "fields", "talhao", "talhoes"]
 const hectares: List<Text> = ["ha", "hectare", "hectares"]
 
 pub type Words { rest: Deque<Text>, mark: DecimalMark }
@@ -13,7 +13,8 @@ pub type Words { rest: Deque<Text>, mark: DecimalMark }
 pub fn Words.new(line: Str, mark: DecimalMark) -> Words {
   var rest = Deque<Text>()
   for piece in line.replace("\u{a0}", " ").replace("ha,", "ha ").split_in(spacing) {
-    word = piece.trim_chars(ascii_set(","))
+    // Before a comma, E can't be "and", so it's a letter that has come away from a number.
+    word = if piece.equals_no_case_ascii("e,") { piece } else { piece.trim_chars(ascii_set(",")) }
     if word.is_empty() or filler.has(text_search.fold(word)) { continue }
     if word.strip_suffix("ha") is some(figure) and figure.bytes.last() is some('0'..='9') {
       rest.push_back(figure)
@@ -57,8 +58,14 @@ pub fn Words.area(edit self) -> Area {
 
 // Only here is it known that "7,8" is two fields, and not an area with a decimal comma.
 pub fn Words.number(edit self) -> Text {
+  has_unit = @is_at_area()
   word = @next()
   (first, others) = word.cut(',')
+  is_figure = DecimalMark.all.any(mark => figures.read_amount(word, :hectares, mark) is not none)
+  if has_unit and is_figure {
+    fail reading.expected("a field number and then its area", word)
+  }
+
   if others is some(more) { @rest.push_front(more) }
   reading.number(first)
 }
