@@ -50,3 +50,10 @@ test "a refusal gives the figures that disagree" {
   expect explained("2021-01-01 retire 12")
     == "No field is numbered 12 on 2021-01-01 (it was given up on 2020-01-01)."
 }
+
+test "a harvest is questioned on the day that its number passes to newly surveyed ground" {
+  estate = estate_from([notes, "2020-01-01 survey 12 at 90 ha"])
+  by_season = seasons.convert(estate.land, harvests_from(["2020-01-01 12 8000"]), 4)
+  expect about_harvests(estate, by_season, :point).map(problem => problem.message)
+    == ["Field 12 was redrawn that same day. This counts for the new one."]
+}
