@@ -3,6 +3,7 @@
 import csv
 import sim
 import time { Date, Month }
+import ./doubts
 import ./estate { Estate }
 import ./figures { DecimalMark }
 import ./helpers { date, estate_from, harvests_from }
@@ -279,6 +280,23 @@ test "the estate's hectares are the model's" (story: Story) {
     retired: farm.retired.area,
     difference: today + farm.retired.area - farm.brought_in,
     today,
+  }
+}
+
+test "a harvest is questioned if its number meant another plot the day before" (story: Story) {
+  // Few stories give up a number and use it again on one day, so each ends with some that may.
+  var farm = story.lived()
+  for change in Change.all { farm.live([sim.one_of(Change.all), change], [1, 2, 3]) }
+
+  (found, by_season) = farm.converted()
+  questioned = doubts.about_harvests(found, by_season, :point)
+    .filter(doubt => doubt.message.contains("that same day"))
+    .map(doubt => doubt.line)
+  for portion in by_season.values().flat_map(season => season.portions) {
+    harvest = portion.harvest
+    eve = harvest.day.plus_days(-1) else panic("that's a date")
+    earlier = found.land.plot_on(harvest.number, eve) else continue
+    expect questioned.has(harvest.line) == (earlier != portion.origin)
   }
 }
 
