@@ -109,7 +109,10 @@ fn repeats(cuts: [Harvest]) -> List<Problem> {
 
 fn on_day_of_change(estate: Estate, plot: Size, cuts: [Harvest]) -> List<Problem> {
   step = estate.origin_of(plot)
-  if step.ended.is_empty() { return [] }
+  number = estate.land.plots[plot].number
+  is_reused =
+    estate.land.plots[..plot].any(it => it.number == number and it.ending?.day == step.note.day)
+  if step.ended.is_empty() and not is_reused { return [] }
   cuts
     .filter(cut => cut.day == step.note.day)
     .map(
