@@ -25,3 +25,12 @@ test "decimal commas go in the figures, but not in a field's number" {
   expect csv.rows(sheet_with(:comma)[0], ';')[0]
     == ["2019/20", "1.5", "6000,003", "0,000", "6000,003", "yes", "80,0000", "75,0000", "80,00"]
 }
+
+test "a number or a season that a spreadsheet would alter is marked as text" {
+  (number, cell) = each(("3-07", "'3-07"), ("1.10", "'1.10"), ("1E5", "'1E5"), ("12A", "12A"))
+  (year, season) = each((2011, "'2011/12"), (2012, "2012/13"))
+  estate = estate_from(["2010-01-01 survey {number} at 10 ha"])
+  by_season = seasons.convert(estate.land, harvests_from(["{year}-06-01 {number} 800"]), 4)
+  text = write(estate.land, by_season, history.of_fields(estate, by_season), 4, :point)
+  expect csv.rows(text, ',')[1][..2] == [season, cell]
+}
