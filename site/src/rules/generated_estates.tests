@@ -360,7 +360,8 @@ test "the sheet has the model's rows and marks, and adds up" (story: Story, mark
 
   var next = 1
   for year in farm.recorded.keys().sorted() {
-    label = if farm.first_month == 1 { "{year}" } else { "{year}/{"{year + 1}"[2..]}" }
+    as_text = if farm.recorded.keys().any(it => 2000 <= it <= 2011) { "'" } else { "" }
+    label = if farm.first_month == 1 { "{year}" } else { "{as_text}{year}/{"{year + 1}"[2..]}" }
     var kilos = 0
     for row in farm.rows_in(year) {
       if lines.get(next) is some(cells) and cells[..2] == [label, row.name] {

@@ -22,8 +22,12 @@ pub fn write(
   first_month: Month,
   mark: DecimalMark,
 ) -> Text {
+  // Unless they're marked as words, a spreadsheet takes field 3-07 or season 2011/12 for a date.
+  has_month_like_season = by_season.keys().any(year => 1 <= (year + 1) % 100 <= 12)
+  formats: List<csv.ColumnFormat> = [if has_month_like_season { :words } else { :general }, :words]
+
   // A spreadsheet that has decimal commas expects semicolons between its cells.
-  var sheet = csv.Writer.for_people(if mark == :comma { ';' } else { ',' })
+  var sheet = csv.Writer.for_people(if mark == :comma { ';' } else { ',' }, columns: formats)
   sheet.write_row(headings)
   for year in by_season.keys().sorted() {
     for row in rows_for(land, year, by_season[year], fields) {

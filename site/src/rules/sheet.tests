@@ -13,17 +13,17 @@ fn sheet_with(mark: DecimalMark) -> List<Text> {
 }
 
 test "the sheet has every kilogram, and says which figures are estimates" {
-  expect sheet_with(:point) == [
-    "2019/20,1.5,6000.003,0.000,6000.003,yes,80.0000,75.0000,80.00",
+  expect sheet_with(:point).map(line => csv.rows(line, ',')[0].join(",")) == [
+    "2019/20,'1.5,6000.003,0.000,6000.003,yes,80.0000,75.0000,80.00",
     "2019/20,retired land,2000.001,0.000,2000.001,yes,,,",
     "2019/20,held back,7.000,7.000,0.000,no,,,",
-    "2021/22,1.5,4000.000,4000.000,0.000,no,80.0000,80.0000,50.00",
+    "2021/22,'1.5,4000.000,4000.000,0.000,no,80.0000,80.0000,50.00",
   ]
 }
 
 test "decimal commas go in the figures, but not in a field's number" {
   expect csv.rows(sheet_with(:comma)[0], ';')[0]
-    == ["2019/20", "1.5", "6000,003", "0,000", "6000,003", "yes", "80,0000", "75,0000", "80,00"]
+    == ["2019/20", "'1.5", "6000,003", "0,000", "6000,003", "yes", "80,0000", "75,0000", "80,00"]
 }
 
 test "a number or a season that a spreadsheet would alter is marked as text" {
