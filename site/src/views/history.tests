@@ -104,3 +104,17 @@ test "estimates are hatched, and better yields are shaded more deeply" {
   expect tab.attribute(css(".figure", text: "≈0.0"), "style") == "--shade: 0;"
   expect tab.attribute(css(".figure", text: "91.0"), "style") == "--shade: 1;"
 }
+
+test "the download says which lines its figures leave out" {
+  tab = open_with(
+    [survey],
+    ["2019-06-01 1 800", "2019-07-01 1 5O0", "31/06/2019 1 70"],
+    stage: "history",
+  )
+  tab.click("Download CSV")
+  expect tab.downloads()[0].body.utf8_lossy().lines()[1..] == [
+    ",unreadable line 2,,,,,,,",
+    ",unreadable line 3,,,,,,,",
+    "2019/20,1,800.000,800.000,0.000,no,10.0000,10.0000,80.00",
+  ]
+}
