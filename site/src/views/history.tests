@@ -1,3 +1,4 @@
+import csv
 import test_tabs { css, wait }
 import ./helpers { go_to, open_small_estate, open_with, rows_of, status_of }
 
@@ -117,4 +118,23 @@ test "the download says which lines its figures leave out" {
     ",unreadable line 3,,,,,,,",
     "2019/20,1,800.000,800.000,0.000,no,10.0000,10.0000,80.00",
   ]
+}
+
+test "whichever lines are spoilt, each is either in the download's figures or named there" {
+  spoilt = each(0..16)
+  good: List<Text> = ["date;field;t", "2019-06-01;1;1", "2019-06-01;9;2", "2020-06-01;1;4"]
+  lines = List.filled_by(4, at => if (spoilt >> at) % 2 == 1 { "{good[at]}x" } else { good[at] })
+  tab = open_with([survey], [lines.join("\n"), good[0], "2021-06-01;1;8"], stage: "history")
+  tab.click("Download CSV")
+
+  var tonnes = 0.0
+  for row in csv.rows(tab.downloads()[0].body.utf8_lossy(), ',')[1..] {
+    tonnes += if row[1].strip_prefix("unreadable line ")?.to_int() is some(line) {
+      [0.0, 1.0, 2.0, 4.0][line - 1]
+    } else {
+      row[2].to_float() else panic("that's a weight")
+    }
+  }
+
+  expect tonnes == 15.0
 }
