@@ -353,7 +353,7 @@ test "the sheet has the model's rows and marks, and adds up" (story: Story, mark
   farm = story.lived()
   (found, by_season) = farm.converted()
   fields = history.of_fields(found, by_season)
-  text = sheet.write(found.land, by_season, fields, farm.first_month, mark)
+  text = sheet.write(found.land, by_season, fields, [], farm.first_month, mark)
   lines = csv.rows(text, if mark == :comma { ';' } else { ',' })
   expect lines[0].join(" ")
     == "season field total_t measured_t apportioned_t is_estimate area_ha recorded_ha yield_t_per_ha"

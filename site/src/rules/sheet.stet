@@ -1,5 +1,6 @@
 // Writes the history as a CSV file. Retired land and held-back harvests have rows too, so that each
-// season adds up to what was recorded.
+// season adds up to what was recorded. A line that can't be read is in no season, so it's named
+// first.
 import csv
 import decimal
 import time { Month }
@@ -7,6 +8,7 @@ import ./estate { Estate }
 import ./figures { DecimalMark }
 import ./harvests { Harvest }
 import ./history { Field, Figure, adds_up, kilos_of }
+import ./reading { Problem }
 import ./seasons { Season, Weight, is_sound, kilos_in }
 import ./succession { Succession }
 
@@ -19,6 +21,7 @@ pub fn write(
   land: Succession,
   by_season: Map<Int, Season>,
   fields: [Field],
+  unreadable: [Problem],
   first_month: Month,
   mark: DecimalMark,
 ) -> Text {
@@ -29,6 +32,14 @@ pub fn write(
   // A spreadsheet that has decimal commas expects semicolons between its cells.
   var sheet = csv.Writer.for_people(if mark == :comma { ';' } else { ',' }, columns: formats)
   sheet.write_row(headings)
+  for problem in unreadable {
+    sheet.write_row(headings.map(it => if it == "field" {
+      "unreadable line {problem.line}"
+    } else {
+      ""
+    }))
+  }
+
   for year in by_season.keys().sorted() {
     for row in rows_for(land, year, by_season[year], fields) {
       names: List<Text> = [seasons.label(year, first_month), row.name]

@@ -8,7 +8,7 @@ fn sheet_with(mark: DecimalMark) -> List<Text> {
   ])
   cuts = harvests_from(["2021-06-01 1.5 4000", "2019-06-01 1.5 8000.004", "2019-06-01 9 7"])
   by_season = seasons.convert(estate.land, cuts, 4)
-  text = write(estate.land, by_season, history.of_fields(estate, by_season), 4, mark)
+  text = write(estate.land, by_season, history.of_fields(estate, by_season), [], 4, mark)
   text.lines()[1..].map(line => Text(line))
 }
 
@@ -31,6 +31,6 @@ test "a number or a season that a spreadsheet would alter is marked as text" {
   (year, season) = each((2011, "'2011/12"), (2012, "2012/13"))
   estate = estate_from(["2010-01-01 survey {number} at 10 ha"])
   by_season = seasons.convert(estate.land, harvests_from(["{year}-06-01 {number} 800"]), 4)
-  text = write(estate.land, by_season, history.of_fields(estate, by_season), 4, :point)
+  text = write(estate.land, by_season, history.of_fields(estate, by_season), [], 4, :point)
   expect csv.rows(text, ',')[1][..2] == [season, cell]
 }
