@@ -139,3 +139,16 @@ test "a file that's too large to keep is refused" {
   tab.drop_files("Harvests", ["all.csv"])
   expect tab.is_visible("That's more than 2 MB.") and tab.value("Harvests") == ""
 }
+
+test "saved records mean the same after a look at the example" {
+  tab = open_with([survey], ["2019-06-01;1;1.020"])
+  tab.type("Figures look like", "1.234,5")
+  tab.click("Show the example")
+  tab.click("Discard")
+  expect status_of(tab, "records") == "18 notes, 68 harvests"
+  tab.click("Enter your own")
+  tab.paste("Field notes", survey)
+  tab.paste("Harvests", "2019-06-01;1;1.020")
+  go_to(tab, "history")
+  expect rows_of(tab, ".history") == ["1 | 10 | 102,0 | 102,0"]
+}
