@@ -152,3 +152,20 @@ test "saved records mean the same after a look at the example" {
   go_to(tab, "history")
   expect rows_of(tab, ".history") == ["1 | 10 | 102,0 | 102,0"]
 }
+
+test "no way of starting over changes a setting" {
+  set_time_limit(120s)
+  buttons: List<Text> = each(
+    ["Clear", "Discard", "Show the example"],
+    ["Show the example", "Discard", "Enter your own"],
+  )
+  tab = open_with([survey], [])
+  tab.type("Figures look like", "1.234,5")
+  tab.type("Seasons start in", "September")
+  tab.type("Areas may differ by", "5%")
+  for button in buttons { tab.click(button) }
+  tab.reload()
+  go_to(tab, "records")
+  expect ["Figures look like", "Seasons start in", "Areas may differ by"].map(it => tab.value(it))
+    == ["comma", "9", "5"]
+}
