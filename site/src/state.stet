@@ -38,12 +38,16 @@ pub live mark = @saved.value.mark
 pub live first_month = @saved.value.first_month
 pub live tolerance = @saved.value.tolerance
 
-pub live is_example = @notes_text == example_notes and @harvests_text == example_harvests
+pub live is_example = DecimalMark.all.any(it => example_with(it) == (@notes_text, @harvests_text))
 pub live is_empty = @notes_text.is_blank() and @harvests_text.is_blank()
 
-pub fn show_example() { @saved.set(example) }
+// Its only points are in its figures.
+fn example_with(chosen: DecimalMark) -> (Text, Text) {
+  (example_notes.replace(".", chosen.symbol), example_harvests.replace(".", chosen.symbol))
+}
 
-// The settings are kept, since they belong to the reader more than to the estate.
+// These keep the settings, which belong to the reader more than to the estate.
+pub fn show_example() { @saved.change(it => (it.notes, it.harvests) = example_with(it.mark)) }
 pub fn clear() { @saved.change(it => (it.notes, it.harvests) = ("", "")) }
 
 pub fn set_notes(text: Str) { @saved.change(it => it.notes = text) }
