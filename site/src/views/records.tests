@@ -89,3 +89,14 @@ test "clicking a line's number scrolls to it, and puts the caret at its end" {
   for key in ["h", "a"] { tab.press(key) }
   expect tab.count(css(".problems")) == 0
 }
+
+test "what's entered outlasts a crash, which takes the latest writes to plain storage" {
+  tab = open_records()
+  tab.click("Enter your own")
+  before = tab.stored(:local, "records")
+  tab.paste("Field notes", survey)
+  tab.store(:local, "records", before, is_heard: false)
+  tab.reload()
+  go_to(tab, "records")
+  expect tab.value("Field notes") == survey
+}
