@@ -29,7 +29,17 @@ const example_notes: Str = embed "example/notes.txt"
 const example_harvests: Str = embed "example/harvests.txt"
 const example = Records { notes: example_notes, harvests: example_harvests }
 
-live saved = storage.slot("records", example)
+// Earlier versions of the page kept the records here. They move with the first edit.
+live saved_before = storage.slot("records", example)
+
+// Only this area of the storage outlasts a crash.
+live saved = storage.slot("records", @saved_before.value, area: :unsent)
+
+task drop_earlier_copy {
+  run while @saved.found is not none and not @saved.has_failed
+
+  _ = Storage.set(:local, "records", none)
+}
 
 // Each entry is a value of its own, so that a change to one only reruns the stages that read it.
 pub live notes_text = @saved.value.notes
@@ -47,7 +57,10 @@ fn example_with(chosen: DecimalMark) -> (Text, Text) {
 }
 
 // These keep the settings, which belong to the reader more than to the estate.
-pub fn show_example() { @saved.change(it => (it.notes, it.harvests) = example_with(it.mark)) }
+pub fn show_example() {
+  @saved.change(it => (it.notes, it.harvests) = example_with(it.mark))
+}
+
 pub fn clear() { @saved.change(it => (it.notes, it.harvests) = ("", "")) }
 
 pub fn set_notes(text: Str) { @saved.change(it => it.notes = text) }

@@ -1,5 +1,5 @@
 import json
-import test_tabs { BrowserTab, css, open_blank_tab, open_tab }
+import test_tabs { BrowserTab, css, open_tab }
 import ../state { Records }
 
 pub fn go_to(tab: BrowserTab, stage: Str) { tab.click(css("[data-stage={stage}]")) }
@@ -17,9 +17,9 @@ pub fn open_records() -> BrowserTab {
 // Opens the page with these lines saved, in place of the example.
 pub fn open_with(notes: [Str], harvests: [Str], stage: Str = "records") -> BrowserTab {
   records = Records { notes: notes.join("\n"), harvests: harvests.join("\n") }
-  tab = open_blank_tab()
-  tab.store(:local, "records", json.encode(records))
-  tab.visit("/")
+  tab = open_tab("/")
+  tab.store(:unsent, "records", json.encode(records))
+  tab.reload()
   go_to(tab, stage)
   tab
 }

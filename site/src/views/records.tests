@@ -1,4 +1,4 @@
-import test_tabs { css }
+import test_tabs { css, open_blank_tab }
 import ../rules/notes
 import ./helpers { go_to, open_records, open_with, status_of }
 
@@ -99,4 +99,23 @@ test "what's entered outlasts a crash, which takes the latest writes to plain st
   tab.reload()
   go_to(tab, "records")
   expect tab.value("Field notes") == survey
+}
+
+test "records from an earlier version are kept until they've been saved again" {
+  is_full = each(false, true)
+  tab = open_blank_tab()
+  tab.store(
+    :local,
+    "records",
+    `{"notes":"# mine","harvests":"","mark":"comma","first_month":9,"tolerance":1}`,
+  )
+  tab.visit("/")
+  go_to(tab, "records")
+  tab.set_storage_full(is_full)
+  tab.paste("Harvests", "# more")
+  tab.reload()
+  go_to(tab, "records")
+  expect tab.value("Field notes") == "# mine" and tab.value("Seasons start in") == "9"
+  expect tab.value("Harvests") == if is_full { "" } else { "# more" }
+  expect (tab.stored(:local, "records") is not none) == is_full
 }
