@@ -34,6 +34,21 @@ pub spec fn recorded(harvests: [Harvest], year: Int, first_month: Month) -> Int 
   harvests.sum(it => if season_of(it.day, first_month) == year { it.kilos } else { 0 })
 }
 
+// The kilograms that a season has of one record, whether they're carried or held back.
+spec fn kilos_from(record: Harvest, season: Season) -> Int {
+  season.portions.sum(it => if it.harvest == record { it.kilos } else { 0 })
+    + kilos_of(record, season.held_back)
+}
+
+spec fn kilos_of(record: Harvest, harvests: [Harvest]) -> Int {
+  harvests.sum(it => if it == record { it.kilos } else { 0 })
+}
+
+spec fn converted_from(record: Harvest, seasons: Map<Int, Season>, first_month: Month) -> Int {
+  season = seasons.get(season_of(record.day, first_month)) else return 0
+  kilos_from(record, season)
+}
+
 // The portion came from the ground that had its record's number on its record's date, and it's an
 // estimate just if that ground went through a split.
 spec fn is_true_to(land: Succession, portion: Portion) -> Bool {
@@ -79,13 +94,23 @@ pub fn convert(land: Succession, harvests: [Harvest], first_month: Month) -> Map
 
   // No record is altered or made up on the way.
   claim every _, season in result {
-    every portion in season.portions { harvests.has(portion.harvest) }
+    (every portion in season.portions { harvests.has(portion.harvest) })
+      and every harvest in season.held_back { harvests.has(harvest) }
+  }
+
+  // Nor is one dropped, and made up for by counting another twice.
+  claim every record: Harvest {
+    converted_from(record, result, first_month) == kilos_of(record, harvests)
   }
 
   var seasons = Map<Int, Season>()
   for at, harvest in harvests {
     invariant every year: Int {
       converted(seasons, year) == recorded(harvests[..at], year, first_month)
+    }
+
+    invariant every record: Harvest {
+      converted_from(record, seasons, first_month) == kilos_of(record, harvests[..at])
     }
 
     seasons.get_or_insert(season_of(harvest.day, first_month), Season {}).add(land, harvest)
@@ -99,6 +124,12 @@ fn Season.add(edit self, land: Succession, harvest: Harvest) {
   claim if is_sound(land, old self) { is_sound(land, self) }
   claim every portion in @portions {
     (portion.harvest == harvest and is_its_share(land, portion)) or (old @portions).has(portion)
+  }
+
+  claim every held in @held_back { held == harvest or (old @held_back).has(held) }
+  claim every record: Harvest {
+    kilos_from(record, self)
+      == kilos_from(record, old self) + if record == harvest { harvest.kilos } else { 0 }
   }
 
   origin = land.plot_on(harvest.number, harvest.day) else {
