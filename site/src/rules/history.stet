@@ -198,6 +198,8 @@ pub fn Field.mean_yield(self) -> F64? {
 
 // All the seasons together.
 pub fn Field.weight(self) -> Weight {
+  claim is_weight_of(result, @figures.values().flat_map(figure => figure.portions))
+
   // A total is never called measured if any season's share in it went through a split.
   claim every figure in @figures.values() {
     every portion in figure.portions { result.is_estimate or not portion.is_estimate }

@@ -9,7 +9,7 @@ import ./figures { DecimalMark }
 import ./harvests { Harvest }
 import ./history { Field, Figure, adds_up, kilos_of }
 import ./reading { Problem }
-import ./seasons { Season, Weight, is_sound, kilos_in }
+import ./seasons { Season, Weight, is_on_retired_land, is_sound, is_weight_of, kilos_in }
 import ./succession { Succession }
 
 const headings: List<Text> = [
@@ -83,6 +83,14 @@ fn rows_for(land: Succession, year: Int, season: Season, fields: [Field]) -> Lis
   claim every field in fields {
     if field.figures.get(year) is some(figure) {
       result.any(row => row.name == field.number and row.weight == figure.weight)
+    }
+  }
+
+  // So has retired land's, unless it's no kilograms.
+  spec retired = season.portions.filter(it => is_on_retired_land(land, it))
+  claim if retired.sum(portion => portion.kilos) > 0 {
+    any row in result {
+      row.name == "retired land" and is_weight_of(row.weight, retired)
     }
   }
 
