@@ -8,7 +8,7 @@ import ./reading { Problem }
 import ./seasons { Season }
 import ./succession { Succession }
 
-// Cane hardly ever yields outside this range, in t/ha, but a misread decimal mark always does.
+// Cane hardly ever yields outside this range, in t/ha, but a misread unit or mark often does.
 const least_likely_yield = 5.0
 const most_likely_yield = 300.0
 
