@@ -176,3 +176,9 @@ test "a weight that's typed below a pasted sheet doesn't spill into its spare co
     == ["2: A figure may be cut in two here. Put tabs or semicolons between the cells."]
   expect weights("date;field;t;remark\n2021-08-31,12,3850\n2021-08-31,12,7,") == [3_850_000, 7_000]
 }
+
+test "in a typed row, a cell of two words doesn't make up for a blank one" {
+  sheet = "variety,date,planted,remark,t,field\n 2019-01-01 2020-01-01 wet, late 0 12"
+  expect problems(sheet)
+    == ["2: A figure may be cut in two here. Put tabs or semicolons between the cells."]
+}
