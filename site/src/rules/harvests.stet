@@ -84,8 +84,7 @@ fn read_row(line: reading.Line, cells: [Text], heading: Heading, mark: DecimalMa
 
   // A row with another separator than its heading's was typed, so it won't have quoted 3,850.
   is_typed = separator != sheets_separator and separator is none | some(',')
-  spare_cells = cells[max(columns.date, max(columns.field, columns.weight)) + 1..]
-  if is_typed and spare_cells.any(cell => not cell.is_empty()) {
+  if is_typed and cells.count(cell => not cell.is_empty()) > 3 {
     fail Unreadable {
       message: "A figure may be cut in two here. Put tabs or semicolons between the cells.",
     }
