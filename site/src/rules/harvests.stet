@@ -14,6 +14,8 @@ pub data Logbook { harvests: List<Harvest> = [], problems: List<Problem> = [] }
 // Under a heading that can't be read, a row could have its cells in any order, and in either unit.
 type Heading = known(Columns, csv.Separator?) | unclear(line: Int)
 
+pub const between_files = "\n"
+
 // A heading may come anywhere, so that several sheets can be pasted one below another.
 pub fn read(text: Str, mark: DecimalMark) -> Logbook {
   var logbook = Logbook {}, heading = Heading.known(Columns {}, none)

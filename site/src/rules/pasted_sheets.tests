@@ -297,3 +297,46 @@ test "no weight is lost, however many cells beside it are errors" (
 
   _ = paste.read_back()
 }
+
+// A file may have good headings, faulty ones or none, and any slip in its rows.
+fn draw_file(sheet: Sheet, mark: DecimalMark) -> Text {
+  var paste = Paste { mark }
+  if one_in(4) {
+    paste.lines.push(sim.one_of(["Fazenda Luzia 2021", "date;field;t/ha", "\"", ""]))
+  }
+
+  layout = paste.start_sheet(sheet.separator)
+  for weight in sheet.weights {
+    var cells = paste.draw_row(layout, weight)
+    if one_in(4) {
+      cells[Sim.below(cells.size)] = sim.one_of(hashed_cells + extra_cells)
+    }
+
+    if one_in(4) { cells.push(sim.one_of(extra_cells)) }
+    separator = if one_in(4) { sim.one_of(Separator.all) } else { sheet.separator }
+    paste.lines.push(if one_in(2) { separator.join(cells) } else { cells.join(separator.symbol) })
+  }
+
+  if one_in(4) { _ = paste.start_sheet(sheet.separator) }
+  paste.lines.join("\n") + sim.one_of(["", "\n"])
+}
+
+// What's made of a text, wherever its lines are: the harvests, and the lines to mend.
+fn outcome_of(text: Str, mark: DecimalMark) -> (List<Harvest>, List<Text>) {
+  logbook = harvests.read(text, mark)
+  lines = text.lines()
+  (
+    logbook.harvests.map(harvest => Harvest { ..harvest, line: 0 }),
+    logbook.problems.map(problem => Text(lines[problem.line - 1])),
+  )
+}
+
+test "files that are opened together are each read as if alone" (
+  sheets: Sheets,
+  mark: DecimalMark,
+) {
+  files = sheets.map(sheet => draw_file(sheet, mark))
+  alone = files.map(file => outcome_of(file, mark))
+  expect outcome_of(files.join(harvests.between_files), mark)
+    == (alone.flat_map(it => it.0), alone.flat_map(it => it.1))
+}

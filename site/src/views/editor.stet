@@ -16,6 +16,7 @@ pub view Editor(
   summary: Str,
   placeholder: Str,
   text: Str,
+  between_files: Str,
   errors: [Problem],
   warnings: [Problem],
   on.edit: Text,
@@ -39,7 +40,7 @@ pub view Editor(
   action open(files: List<File>) {
     skip if running
 
-    opened = await text_files.read_all(files) else return
+    opened = await text_files.read_all(files, between_files) else return
     if @draft.is_blank()
         or await dialog.confirm("Replace what's in “{title}”?", accept: "Replace") {
       @draft = opened

@@ -1,5 +1,6 @@
 // The first stage, where notes and harvests are pasted.
 import ../rules/figures { DecimalMark }
+import ../rules/harvests
 import ../rules/redrawing { Tolerance }
 import ../state
 import ./editor { Editor }
@@ -20,6 +21,7 @@ pub view RecordsStage() {
       summary={state.notebook.notes.size.with_noun("note", "notes")}
       placeholder={"2019-01-15 survey 12 at 64 ha\n2021-02-20 split 12 into 12A 38 ha, 12B 26 ha"}
       text={state.notes_text}
+      between_files={"\n"}
       errors={state.note_problems}
       warnings={state.note_doubts}
       on.edit={state.set_notes(value)}
@@ -32,6 +34,7 @@ pub view RecordsStage() {
       summary={state.logbook.harvests.size.with_noun("record", "records")}
       placeholder={"date;field;tonnes\n2019-06-02;12;5400"}
       text={state.harvests_text}
+      between_files={harvests.between_files}
       errors={state.logbook.problems}
       warnings={state.harvest_doubts}
       on.edit={state.set_harvests(value)}

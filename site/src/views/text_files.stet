@@ -8,7 +8,7 @@ const max_bytes = 2_000_000
 pub fn download(text: Str, name: Str) { Files.download(File([text], name)) }
 
 // Joins the files, one below another. If any can't be read, it says so and returns none.
-pub fn read_all(files: List<File>) -> Text? {
+pub fn read_all(files: List<File>, between: Str) -> Text? {
   if files.is_empty() { return none }
   if files.sum(file => Files.size(file)) > max_bytes { return refuse("That's more than 2 MB.") }
 
@@ -22,7 +22,7 @@ pub fn read_all(files: List<File>) -> Text? {
     texts.push(decode(bytes).replace("\r\n", "\n").replace("\r", "\n").trim_prefix("\u{feff}"))
   }
 
-  texts.join("\n")
+  texts.join(between)
 }
 
 fn refuse(reason: Str) -> Text? {
