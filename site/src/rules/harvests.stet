@@ -14,7 +14,9 @@ pub data Logbook { harvests: List<Harvest> = [], problems: List<Problem> = [] }
 // Under a heading that can't be read, a row could have its cells in any order, and in either unit.
 type Heading = known(Columns, csv.Separator?) | unclear(line: Int)
 
-pub const between_files = "\n"
+// This heading says what rows mean under none, so a file can't take the headings of the one before.
+// It's part of the text, and so outlasts a reload, and saving the box.
+pub const between_files = "\ndate;field;tonnes # The next file starts here.\n"
 
 // A heading may come anywhere, so that several sheets can be pasted one below another.
 pub fn read(text: Str, mark: DecimalMark) -> Logbook {

@@ -44,6 +44,12 @@ test "a file with no headings is in tonnes, whatever is opened with it" {
 
 test "a file doesn't take the columns of the one before it" {
   tab = open_files(["c.csv", "b.csv"])
+  expect tab.value("Harvests").lines() == [
+    "field;kg;date;trips",
+    "1;1000000;2019-07-01;30",
+    "date;field;tonnes # The next file starts here.",
+    "2019-08-01;1;2000",
+  ]
   expect status_of(tab, "records") == "1 note, 2 harvests"
   expect figures_in(tab) == ("3,000 t 100%", "1 | 50 | 60.0 | 60.0")
 }

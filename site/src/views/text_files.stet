@@ -19,7 +19,7 @@ pub fn read_all(files: List<File>, between: Str) -> Text? {
       return refuse("{Files.name(file)} isn't plain text. Save it as CSV first.")
     }
 
-    texts.push(decode(bytes).replace("\r\n", "\n").replace("\r", "\n").trim_prefix("\u{feff}"))
+    texts.push(without_byte_order_marks(decode(bytes)).replace("\r\n", "\n").replace("\r", "\n"))
   }
 
   texts.join(between)
@@ -28,6 +28,13 @@ pub fn read_all(files: List<File>, between: Str) -> Text? {
 fn refuse(reason: Str) -> Text? {
   toasts.show(reason, kind: :error, duration: 10s)
   none
+}
+
+// One that was left would be skipped in the first file, but not in the others.
+fn without_byte_order_marks(text: Str) -> Str {
+  var rest = text
+  while rest.strip_prefix("\u{feff}") is some(after) { rest = after }
+  rest
 }
 
 // Excel in Brazil saves CSV in Latin-1, in which each byte is a character.
