@@ -108,3 +108,56 @@ test "discarding spares what another tab saved while the question was open" {
   expect offered_by(other) == ["other damage"]
   expect notes_after_reload(asking) == new_note and offered_by(asking) == ["other damage"]
 }
+
+type Step =
+  | damage(area: Area, is_heard: Bool)
+  | edit_notes
+  | clear
+  | show_example
+  | reload
+  | think_better
+  | discard
+
+type Area = present | earlier
+type Steps = List<Step> where it.size <= 10
+
+fn start_over(tab: BrowserTab, buttons: [Str]) {
+  button = buttons.first_where(it => tab.is_visible(it) and tab.is_enabled(it)) else return
+  tab.click(button)
+  if tab.is_visible("Discard these records?") { tab.click("Discard") }
+}
+
+test "the page offers just the damaged texts that haven't been discarded" (steps: Steps) {
+  set_time_limit(300s)
+  tab = open_damaged("damage")
+  var owed: List<Text> = ["damage"]
+  for at, step in steps {
+    match step {
+      :damage(where_to, is_heard) => {
+        area = if where_to == :present { TabStorageArea.unsent } else { TabStorageArea.local }
+
+        // No page could bring back a text that something else has written over.
+        if owed.any(text => tab.stored(area, "records") == text) { continue }
+        tab.store(area, "records", "damage {at}", is_heard: is_heard or where_to == :earlier)
+        owed.push("damage {at}")
+        if not is_heard { edit_notes(tab, "# over damage {at}") }
+      }
+      :edit_notes => edit_notes(tab, "# edit {at}")
+      :clear => start_over(tab, ["Enter your own", "Clear"])
+      :show_example => start_over(tab, ["Show the example"])
+      :reload => tab.reload()
+      :think_better | :discard => if offered_by(tab).last() is some(text) {
+        tab.click(button_in(owed.size - 1, "Discard the damaged text"))
+        tab.click(if step == :discard { "Discard" } else { "Cancel" })
+        if step == :discard { owed.retain(it => it != text) }
+      }
+    }
+
+    expect offered_by(tab).sorted() == owed.sorted()
+  }
+}
+
+fn edit_notes(tab: BrowserTab, text: Str) {
+  go_to(tab, "records")
+  tab.type("Field notes", text)
+}
