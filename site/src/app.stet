@@ -2,13 +2,18 @@ import icons { Icon }
 import widgets/dialog
 import widgets/tabs
 import widgets/toasts
+import ./state
 import ./views/areas { AreasStage }
 import ./views/carrying { CarryingStage }
+import ./views/damaged { DamagedRecords }
 import ./views/history { HistoryStage }
 import ./views/records { RecordsStage }
 import ./views/stages { StageTabs }
 import ./views/start_over { StartOver }
 import ./views/succession { SuccessionStage }
+
+// Damaged records are only discarded after a yes.
+claim before state.discard_damaged(_) { dialog.confirm returned true }
 
 view Page() {
   <div class="page">
@@ -21,6 +26,7 @@ view Page() {
       <StartOver/>
     </header>
     <main>
+      <DamagedRecords/>
       <StageTabs/>
       <tabs.Panel id="stages">
         match stages.current {

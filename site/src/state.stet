@@ -1,6 +1,7 @@
 // What the agronomist has entered, and all that follows from it. Only the entries are stored.
 import json { Json }
 import locale
+import page { StorageArea }
 import storage
 import time { Month }
 import ./rules/doubts
@@ -38,7 +39,55 @@ live saved = storage.slot("records", @saved_before.value, area: :unsent)
 task drop_earlier_copy {
   run while @saved.found is not none and not @saved.has_failed
 
-  _ = Storage.set(:local, "records", none)
+  if damaged_at(:local, "records") is none { _ = Storage.set(:local, "records", none) }
+}
+
+// Each saved text that couldn't be read, and hasn't been discarded.
+pub var damaged_texts = find_damaged_texts()
+
+live other_tabs = storage.watch("records", on.outside_change: @damaged_texts = find_damaged_texts())
+
+// A save may have set aside damage that this tab hadn't heard of.
+task look_for_damage {
+  restart on @saved.value
+
+  @damaged_texts = find_damaged_texts()
+}
+
+const areas: [StorageArea] = [:unsent, :local]
+
+// A slot only saves over text that it can't read once it has copied that to "records.unread", or to
+// "records.unread.2" and so on.
+fn damaged_at(area: StorageArea, key: Str) -> Text? {
+  if key.starts_with("records.unread") { return Storage.get(area, key) }
+  if key != "records" { return none }
+  text = try Storage.get(area, key)
+  if json.try_decode<Records>(text) is none { text } else { none }
+}
+
+fn find_damaged_texts() -> List<Text> {
+  var texts = List<Text>()
+  for area in areas {
+    for key in Storage.keys(area) {
+      if damaged_at(area, key) is some(text) and not texts.has(text) { texts.push(text) }
+    }
+  }
+
+  texts
+}
+
+// It goes by the text, since another tab may have moved that and saved good records in its place.
+pub fn discard_damaged(text: Str) {
+  // Records that are only on the screen would go with the text that's saved in their place.
+  unsaved = if @saved.has_failed or @saved.is_unreadable { @saved.found } else { none }
+  for area in areas {
+    for key in Storage.keys(area) {
+      if damaged_at(area, key) == text { _ = Storage.set(area, key, none) }
+    }
+  }
+
+  if unsaved is some(records) { @saved.set(records) }
+  @damaged_texts = find_damaged_texts()
 }
 
 // Each entry is a value of its own, so that a change to one only reruns the stages that read it.

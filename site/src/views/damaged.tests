@@ -1,3 +1,4 @@
+import random
 import test_tabs { BrowserTab, TabStorageArea, css, open_tab }
 import ./helpers { go_to }
 import ./stages { Stage }
@@ -109,17 +110,7 @@ test "discarding spares what another tab saved while the question was open" {
   expect notes_after_reload(asking) == new_note and offered_by(asking) == ["other damage"]
 }
 
-type Step =
-  | damage(area: Area, is_heard: Bool)
-  | edit_notes
-  | clear
-  | show_example
-  | reload
-  | think_better
-  | discard
-
-type Area = present | earlier
-type Steps = List<Step> where it.size <= 10
+type Step = damage | edit_notes | clear | show_example | reload | think_better | discard
 
 fn start_over(tab: BrowserTab, buttons: [Str]) {
   button = buttons.first_where(it => tab.is_visible(it) and tab.is_enabled(it)) else return
@@ -127,34 +118,49 @@ fn start_over(tab: BrowserTab, buttons: [Str]) {
   if tab.is_visible("Discard these records?") { tab.click("Discard") }
 }
 
-test "the page offers just the damaged texts that haven't been discarded" (steps: Steps) {
-  set_time_limit(300s)
-  tab = open_damaged("damage")
-  var owed: List<Text> = ["damage"]
-  for at, step in steps {
+// Chromium drops the eleventh download in a burst, so along the way a text is known by its length.
+fn lengths_announced(tab: BrowserTab) -> List<Int> {
+  tab.texts(css(".damaged > span"))
+    .flat_map(it => it.words().list().filter_map(word => word.to_int()))
+}
+
+test "the page offers just the damaged texts that haven't been discarded" {
+  set_time_limit(120s)
+
+  // A session takes seconds in Chromium, so there are only a few, and each is long.
+  var dice = random.new(each(0..12))
+  steps = List.filled(3, Step.damage) + Step.all
+  tab = open_damaged("?")
+  var owed: List<Text> = ["?"]
+  for at in 0..16 {
+    step = steps[dice.below(steps.size)]
     match step {
-      :damage(where_to, is_heard) => {
-        area = if where_to == :present { TabStorageArea.unsent } else { TabStorageArea.local }
+      :damage => {
+        area = if dice.below(3) > 0 { TabStorageArea.unsent } else { TabStorageArea.local }
+        is_heard = dice.below(2) == 0
 
         // No page could bring back a text that something else has written over.
         if owed.any(text => tab.stored(area, "records") == text) { continue }
-        tab.store(area, "records", "damage {at}", is_heard: is_heard or where_to == :earlier)
-        owed.push("damage {at}")
+        text = "?".repeat(at + 2)
+        tab.store(area, "records", text, is_heard: is_heard)
+        owed.push(text)
         if not is_heard { edit_notes(tab, "# over damage {at}") }
       }
       :edit_notes => edit_notes(tab, "# edit {at}")
       :clear => start_over(tab, ["Enter your own", "Clear"])
       :show_example => start_over(tab, ["Show the example"])
       :reload => tab.reload()
-      :think_better | :discard => if offered_by(tab).last() is some(text) {
+      :think_better | :discard => if lengths_announced(tab).last() is some(length) {
         tab.click(button_in(owed.size - 1, "Discard the damaged text"))
         tab.click(if step == :discard { "Discard" } else { "Cancel" })
-        if step == :discard { owed.retain(it => it != text) }
+        if step == :discard { owed.retain(text => text.size != length) }
       }
     }
 
-    expect offered_by(tab).sorted() == owed.sorted()
+    expect lengths_announced(tab).sorted() == owed.map(text => Int(text.size))
   }
+
+  expect offered_by(tab).sorted() == owed
 }
 
 fn edit_notes(tab: BrowserTab, text: Str) {
