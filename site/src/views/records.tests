@@ -1,6 +1,6 @@
-import test_tabs { css, open_blank_tab }
+import test_tabs { css, open_blank_tab, wait }
 import ../rules/notes
-import ./helpers { go_to, open_records, open_with, status_of }
+import ./helpers { go_to, open_records, open_with, rows_of, status_of }
 
 with test_tabs
 
@@ -77,6 +77,59 @@ test "a note in the future, or a resurvey that's far out, is followed but questi
     "Line 4 That's over a tenth away from the 11 ha on record.",
   ]
   expect status_of(tab, "records") == "2 things to check"
+}
+
+const large_field = "2019-01-01 survey 1 at 50 ha"
+const to_come = "This date is still to come. Check the day, the month and the year."
+
+test "a harvest in the future is counted but questioned" {
+  tab = open_with([large_field], ["2019-06-01;1;2500", "2091-08-01;1;1500"])
+  expect tab.texts(css(".problems li")) == ["Line 2 {to_come}"]
+  expect status_of(tab, "records") == "1 thing to check"
+  go_to(tab, "history")
+  expect tab.texts(css(".history thead th"))[2..4] == ["2019/20", "2091/92"]
+  expect rows_of(tab, ".history") == ["1 | 50 | 50.0 | 30.0 | 40.0"]
+}
+
+test "a harvest in the future is questioned even if it's held back" {
+  tab = open_with([large_field], ["2091-08-01;9;1500"])
+  expect tab.texts(css(".problems li")) == [
+    "Line 1 {to_come}",
+    "Line 1 No field is numbered 9 on 2091-08-01, so 1,500 t are held back.",
+  ]
+  go_to(tab, "carrying")
+  expect rows_of(tab, ".balances")
+    == ["2091/92 |  | 1,500.000 | 0.000 | 0.000 | 0.000 | 1,500.000 | 0 kg"]
+}
+
+test "a harvest in the future is questioned even while a note is wrong" {
+  tab = open_with(["oops"], ["2091-08-01;1;1500"])
+  expect tab.texts(css(".problems.warning li")) == ["Line 1 {to_come}"]
+}
+
+// A test starts on 2027-03-01, just after 09:00 UTC.
+test "today is the reader's own, for harvests as for notes" {
+  set_time_limit(120s)
+  (zone, today, tomorrow) = each(
+    ("America/Sao_Paulo", "2027-03-01", "2027-03-02"),
+    ("Pacific/Honolulu", "2027-02-28", "2027-03-01"),
+  )
+  tab = open_blank_tab()
+  tab.set_time_zone(zone)
+  tab.visit("/")
+  go_to(tab, "records")
+  tab.type("Field notes", "{large_field}\n{today} survey 2 at 5 ha\n{tomorrow} survey 3 at 5 ha")
+  tab.type("Harvests", "{today};1;4000\n{tomorrow};1;4000")
+  expect tab.texts(css(".problems li"))
+    == ["Line 3 This date is still to come, but the note counts as done.", "Line 2 {to_come}"]
+}
+
+test "on a page that's left open overnight, the new day is no longer to come" {
+  set_time_limit(120s)
+  tab = open_with([large_field], ["2027-03-02;1;4000"])
+  expect tab.texts(css(".problems li")) == ["Line 1 {to_come}"]
+  wait(24h)
+  expect tab.count(css(".problems")) == 0
 }
 
 test "clicking a line's number scrolls to it, and puts the caret at its end" {
