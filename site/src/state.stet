@@ -146,7 +146,7 @@ pub live fields = history.of_fields(@farm, @by_season)
 var today = locale.local_date(Clock.now()) else time.date(Clock.now())
 
 pub live note_doubts = doubts.about_notes(@farm, @today, @mark)
-pub live harvest_doubts = doubts.about_harvests(@farm, @by_season, @mark)
+pub live harvest_doubts = doubts.about_harvests(@farm, @logbook.harvests, @by_season, @today, @mark)
 
 // Whether fewer lines would be unreadable with the other decimal mark.
 pub live suits_other_mark = @unreadable_count > 0

@@ -60,11 +60,23 @@ pub fn about_notes(estate: Estate, today: Date, mark: DecimalMark) -> List<Probl
   doubts.sorted_by(problem => problem.line)
 }
 
+const still_to_come = "This date is still to come. Check the day, the month and the year."
+
+// `seasons` has none of the records while a note is wrong.
 pub fn about_harvests(
   estate: Estate,
+  records: [Harvest],
   seasons: Map<Int, Season>,
+  today: Date,
   mark: DecimalMark,
 ) -> List<Problem> {
+  // Whatever else becomes of it, a harvest that's dated after today is questioned on its line.
+  claim every record in records {
+    if record.day > today {
+      result.has(Problem { line: record.line, message: still_to_come })
+    }
+  }
+
   var doubts = List<Problem>()
   for _, season in seasons {
     for harvest in season.held_back {

@@ -1,10 +1,13 @@
-import ./helpers { estate_from, harvests_from }
+import ./helpers { date, estate_from, harvests_from }
 
 const notes = "2015-01-01 survey 12 at 100 ha\n2020-01-01 renumber 12 as 5"
 
+const today = date("2025-01-01")
+
 fn doubts_about(harvests: [Str]) -> List<Text> {
   estate = estate_from([notes])
-  about_harvests(estate, seasons.convert(estate.land, harvests_from(harvests), 4), :point)
+  records = harvests_from(harvests)
+  about_harvests(estate, records, seasons.convert(estate.land, records, 4), today, :point)
     .map(problem => "{problem.line}: {problem.message}")
 }
 
@@ -53,7 +56,8 @@ test "a refusal gives the figures that disagree" {
 
 test "a harvest is questioned on the day that its number passes to newly surveyed ground" {
   estate = estate_from([notes, "2020-01-01 survey 12 at 90 ha"])
-  by_season = seasons.convert(estate.land, harvests_from(["2020-01-01 12 8000"]), 4)
-  expect about_harvests(estate, by_season, :point).map(problem => problem.message)
+  records = harvests_from(["2020-01-01 12 8000"])
+  by_season = seasons.convert(estate.land, records, 4)
+  expect about_harvests(estate, records, by_season, today, :point).map(problem => problem.message)
     == ["Field 12 was redrawn that same day. This counts for the new one."]
 }

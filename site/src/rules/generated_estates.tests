@@ -6,6 +6,7 @@ import time { Date, Month }
 import ./doubts
 import ./estate { Estate }
 import ./figures { DecimalMark }
+import ./harvests { Harvest }
 import ./helpers { date, estate_from, harvests_from }
 import ./history
 import ./redrawing { Tolerance }
@@ -236,8 +237,10 @@ fn Story.lived(self) -> Farm {
 fn Farm.converted(self) -> (Estate, Map<Int, Season>) {
   found = estate_from(@notes.map(note => note[..]), tolerance: @tolerance)
   expect found.refused is none
-  (found, seasons.convert(found.land, harvests_from(@cuts.map(cut => cut[..])), @first_month))
+  (found, seasons.convert(found.land, @records(), @first_month))
 }
+
+fn Farm.records(self) -> List<Harvest> { harvests_from(@cuts.map(cut => cut[..])) }
 
 fn compare(weight: Weight, heap: Heap) {
   expect (weight.measured, weight.is_estimate) == (heap.measured, heap.is_estimate)
@@ -289,7 +292,7 @@ test "a harvest is questioned if its number meant another plot the day before" (
   for change in Change.all { farm.live([sim.one_of(Change.all), change], [1, 2, 3]) }
 
   (found, by_season) = farm.converted()
-  questioned = doubts.about_harvests(found, by_season, :point)
+  questioned = doubts.about_harvests(found, farm.records(), by_season, farm.today, :point)
     .filter(doubt => doubt.message.contains("that same day"))
     .map(doubt => doubt.line)
   for portion in by_season.values().flat_map(season => season.portions) {
@@ -298,6 +301,17 @@ test "a harvest is questioned if its number meant another plot the day before" (
     earlier = found.land.plot_on(harvest.number, eve) else continue
     expect questioned.has(harvest.line) == (earlier != portion.origin)
   }
+}
+
+test "just the harvests after today are said to be still to come, once each" (story: Story) {
+  farm = story.lived()
+  (found, by_season) = farm.converted()
+  records = farm.records()
+  today = sim.one_of(records).day.plus_days(Sim.below(3) - 1) else panic("that's a date")
+  questioned = doubts.about_harvests(found, records, by_season, today, :point)
+    .filter(doubt => doubt.message.contains("still to come"))
+  expect questioned.map(doubt => doubt.line)
+    == records.filter(it => it.day.day_number() > today.day_number()).map(it => it.line)
 }
 
 // Retired land and held-back harvests have no area in the sheet.
