@@ -143,7 +143,17 @@ pub live years = @by_season.keys().sorted()
 pub live held_back_count = @by_season.values().sum(season => season.held_back.size)
 pub live fields = history.of_fields(@farm, @by_season)
 
-var today = locale.local_date(Clock.now()) else time.date(Clock.now())
+fn local_day() -> time.Date { locale.local_date(Clock.now()) else time.date(Clock.now()) }
+
+var today = local_day()
+
+// The page may be left open overnight.
+task follow_calendar {
+  loop {
+    await sleep(1m)
+    @today = local_day()
+  }
+}
 
 pub live note_doubts = doubts.about_notes(@farm, @today, @mark)
 pub live harvest_doubts = doubts.about_harvests(@farm, @logbook.harvests, @by_season, @today, @mark)

@@ -77,7 +77,7 @@ pub fn about_harvests(
     }
   }
 
-  var doubts = List<Problem>()
+  var doubts = records.filter(it => it.day > today).map(it => doubt(it, still_to_come))
   for _, season in seasons {
     for harvest in season.held_back {
       reason = absence(estate.land, harvest.number, harvest.day)
