@@ -147,11 +147,12 @@ fn local_day() -> time.Date { locale.local_date(Clock.now()) else time.date(Cloc
 
 var today = local_day()
 
-// The page may be left open overnight.
+// The page may be left open overnight. Any write to `today` has the doubts worked out again.
 task follow_calendar {
   loop {
     await sleep(1m)
-    @today = local_day()
+    day = local_day()
+    if day != @today { @today = day }
   }
 }
 
