@@ -115,7 +115,7 @@ fn ribbons_between(estate: Estate, kinship: Kinship, bands: Map<Size, Band>) -> 
   var ribbons = List<Ribbon>(), given = Map<Size, F64>()
   for band in bands.values().sorted_by(it => it.tops[0]) {
     parents = kinship.parents[band.plot].sorted_by(parent => bands[parent.plot].last_top())
-    ground = parents.sum(parent => parent.area) + estate.origin_of(band.plot).new_ground
+    ground = parents.sum(parent => parent.area) + estate.new_ground_in(band.plot)
     var top = band.tops[0]
     for parent in parents {
       giver = bands[parent.plot]

@@ -6,12 +6,14 @@ import ./redrawing { Outline, Refusal, Tolerance }
 import ./succession { Succession }
 
 // What one note did. `difference` is the area that appeared, or went missing, between two surveys.
+// `new_ground_by_plot` is in the order of `drawn`.
 pub data Step {
   note: Note,
   ended: List<Size>,
   drawn: List<Size>,
   area_before: Int,
   new_ground: Int,
+  new_ground_by_plot: List<Int>,
   retired: Int,
   difference: Int,
 }
@@ -119,6 +121,7 @@ fn step_for(
     drawn,
     area_before,
     new_ground,
+    new_ground_by_plot: outlines.map(outline => outline.new_ground),
     retired: outlines.filter(outline => outline.number is none).sum(outline => outline.area),
     difference: outlines.sum(outline => outline.area) - area_before - new_ground,
   }
@@ -127,6 +130,12 @@ fn step_for(
 // The step that drew a plot. Each step's plots come after those of the step before.
 pub fn Estate.origin_of(self, plot: Size) -> read Step {
   @steps[@steps.partition_point(step => step.drawn[0] <= plot) - 1]
+}
+
+// How much of a plot came from no earlier one.
+pub fn Estate.new_ground_in(self, plot: Size) -> Int {
+  step = @origin_of(plot)
+  step.new_ground_by_plot[plot - step.drawn[0]]
 }
 
 // The estate's hectares, from the first surveys to today.

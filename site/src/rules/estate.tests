@@ -82,3 +82,8 @@ test "each step accounts for its hectares" {
       (500_000, 0, 20_000, 0, 480_000),
     ]
 }
+
+test "each plot knows how much of it is new ground" {
+  estate = after("2020-01-01 add 5 ha to 1\n2021-01-01 split 1 into 3 60 ha, 4 45 ha")
+  expect List.filled_by(5, plot => estate.new_ground_in(plot)) == [1_000_000, 500_000, 50_000, 0, 0]
+}

@@ -165,7 +165,7 @@ fn coverage_of_plots(estate: Estate, season: Season) -> List<F64> {
   var inherited = List.filled(plots.size, 0), covered = List.filled(plots.size, 0.0)
   var coverages = List<F64>()
   for at, plot in plots {
-    ground = inherited[at] + estate.origin_of(at).new_ground
+    ground = inherited[at] + estate.new_ground_in(at)
     coverage = if was_cut.has(at) { 1.0 } else { covered[at] / F64(ground) }
     coverages.push(coverage)
     for heir in plot.heirs() {
