@@ -125,7 +125,7 @@ pub live kin = Kinship(@farm.land)
 pub live reused_numbers = @kin.reused_numbers(@farm.land)
 
 pub live note_problems: List<Problem> = if @farm.refused is some(refused) {
-  (@notebook.problems + [doubts.explain(refused, @farm.land, @mark)]).sorted_by(it => it.line)
+  (@notebook.problems + doubts.explain(refused, @farm.land, @mark)).sorted_by(it => it.line)
 } else {
   @notebook.problems
 }

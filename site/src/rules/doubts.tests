@@ -13,7 +13,8 @@ fn doubts_about(harvests: [Str]) -> List<Text> {
 
 fn explained(note: Str) -> Text? {
   estate = estate_from([notes, note])
-  explain(try estate.refused, estate.land, :comma).message
+  [problem] = explain(try estate.refused, estate.land, :comma) else panic("there's just one")
+  problem.message
 }
 
 test "ordinary harvests raise no doubts" {

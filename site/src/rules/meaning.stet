@@ -1,6 +1,6 @@
 // What a note means, for the claims. It's in terms of field numbers, and none of it is ever run.
 import time { Date }
-import ./notes { Change, Note }
+import ./notes { Change, Note, Transfer }
 import ./succession { Ending, Plot, Succession }
 
 // Whether the note takes ground from the field that has this number.
@@ -12,6 +12,7 @@ pub spec fn takes(change: Change, number: Str) -> Bool {
     :merge(fields, _, _) => fields.any(field => field == number)
     :renumber(renamings) => renamings.any(it => it.from == number)
     :move(_, giver, taker) => number == giver or number == taker
+    :redraw(lines) => lines.any(it => it.giver == number)
   }
 }
 
@@ -31,7 +32,57 @@ pub spec fn gives(change: Change, number: Str, whole: Int, to: Text?, area: Int)
     }
     :retire(_, part) => (to is none and area == (part else whole))
       or (to == number and area == whole - (part else whole))
+    :redraw(lines) => area == piece_of(lines, number, whole, to)
   }
+}
+
+// What a field's lines leave of it, apart from any that says "rest".
+pub spec fn rest_of(lines: [Transfer], number: Str, whole: Int) -> Int {
+  whole - lines.filter(it => it.giver == number).sum(it => Int(it.area else 0))
+}
+
+// The lines with these two ends, added up.
+pub spec fn piece_of(lines: [Transfer], number: Str, whole: Int, to: Text?) -> Int {
+  lines
+    .filter(it => it.taker == to)
+    .filter(it => it.giver == number)
+    .sum(it => it.area else rest_of(lines, number, whole))
+}
+
+// All the lines that go to this number, or to outside, added up.
+pub spec fn received_by(land: Succession, day: Date, lines: [Transfer], to: Text?) -> Int {
+  lines.filter(it => it.taker == to).sum(it => area_in(it, land, day, lines))
+}
+
+pub spec fn area_in(line: Transfer, land: Succession, day: Date, lines: [Transfer]) -> Int {
+  if line.area is some(area) { return area }
+  number = line.giver else return 0
+  rest_of(lines, number, area_on(land, number, day))
+}
+
+// A field's lines account for its hectares, either with one rest or within the tolerance.
+pub spec fn is_accounted_for(lines: [Transfer], number: Str, whole: Int, tolerance: Int) -> Bool {
+  rests = lines.filter(it => it.giver == number).count(it => it.area is none)
+  rest = rest_of(lines, number, whole)
+  if rests == 0 { is_near(whole - rest, whole, tolerance) } else { rests == 1 and rest > 0 }
+}
+
+pub spec fn may_give(
+  land: Succession,
+  day: Date,
+  lines: [Transfer],
+  from: Text?,
+  tolerance: Int,
+) -> Bool {
+  number = from else return true
+  whole = area_on(land, number, day)
+  whole > 0 and is_accounted_for(lines, number, whole, tolerance)
+}
+
+// The number is free, or is that of a field that gives.
+pub spec fn may_receive(land: Succession, day: Date, lines: [Transfer], to: Text?) -> Bool {
+  number = to else return true
+  area_on(land, number, day) == 0 or lines.any(it => it.giver == number)
 }
 
 pub spec fn area_on(land: Succession, number: Str, day: Date) -> Int {
@@ -57,6 +108,9 @@ pub spec fn fits(land: Succession, day: Date, change: Change, tolerance: Int) ->
       giver != taker and area_on(land, giver, day) >= moved and area_on(land, taker, day) > 0
     :add(_, field) | :retire(field, none) => area_on(land, field, day) > 0
     :retire(field, some(part)) => area_on(land, field, day) >= part
+    :redraw(lines) => every it in lines {
+      may_give(land, day, lines, it.giver, tolerance) and may_receive(land, day, lines, it.taker)
+    }
   }
 }
 
@@ -88,6 +142,7 @@ pub spec fn draws(land: Succession, day: Date, change: Change, number: Text?, ar
       or (number == taker and area == area_on(land, taker, day) + moved)
     :add(added, field) => number == field and area == area_on(land, field, day) + added
     :retire(field, _) => gives(change, field, area_on(land, field, day), number, area)
+    :redraw(lines) => area == received_by(land, day, lines, number)
   }
 }
 

@@ -1,6 +1,7 @@
 // Reads the dated notes that say which hectares went where.
 import text_search
 import time { Date }
+import extra/text_order
 import ./field_number
 import ./figures { DecimalMark, hectares, listed }
 import ./reading { Problem }
@@ -9,6 +10,11 @@ import ./words { Words }
 
 pub data Piece { number: Text, area: Area }
 pub data Renaming { from: Text, to: Text }
+
+// One line of a redrawing. An end that has no number is outside, and a line with no area is the
+// rest.
+pub data Transfer { line: Int, giver: Text?, taker: Text?, area: Area? }
+  where giver is not none or (taker is not none and area is not none)
 
 // With just one piece, a figure could pass through a split and not be an estimate.
 pub type Pieces = List<Piece> where it.size >= 2
@@ -22,6 +28,11 @@ pub type Change =
   | move(area: Area, from: Text, to: Text)
   | add(area: Area, to: Text)
   | retire(number: Text, area: Area?)
+  | redraw(List<Transfer>)
+
+pub fn Change.transfers(self) -> [Transfer] {
+  if self is :redraw(lines) { lines } else { [] }
+}
 
 pub data Note { line: Int, day: Date, change: Change, remark: Text = "" }
 
@@ -44,8 +55,8 @@ pub fn read(text: Str, mark: DecimalMark) -> Notebook {
 
 // In "#5", the # may only mean "number". But one before a date is someone setting that note aside.
 fn has_hashed_number(line: reading.Line) -> Bool {
-  rest = line.whole.cut('#').1 else return false
-  word = rest.split_in(ascii_set(" \t,:;()"))[0]
+  remark = line.whole.cut('#').1 else return false
+  word = remark.split_in(ascii_set(" \t,:;()"))[0]
   field_number.read(word) is not none and figures.read_date(word) is none
 }
 
@@ -54,7 +65,7 @@ fn read_note(line: reading.Line, mark: DecimalMark) -> Note {
 
   var words = Words(line.text, mark)
   day = reading.date(words.next())
-  change = read_change(edit words)
+  change = read_change(edit words, line.number)
   if not words.is_done() {
     fail reading.expected("the note's end, or # and a remark", words.next())
   }
@@ -67,8 +78,10 @@ const to: [Str] = ["to", "into", "para", "ao", "a"]
 const from: [Str] = ["from", "of", "de", "do"]
 const conjunction: [Str] = ["and", "e"]
 const at: [Str] = ["at", "as", "is", "with", "com"]
+const rest: [Str] = ["rest", "resto"]
+const outside: [Str] = ["outside", "fora"]
 
-fn read_change(edit words: Words) -> Change {
+fn read_change(edit words: Words, line: Int) -> Change {
   verb = words.next()
   match text_search.fold(verb) {
     "survey" | "medir" => :survey(read_piece(edit words))
@@ -79,8 +92,11 @@ fn read_change(edit words: Words) -> Change {
     "move" | "passar" => read_move(edit words)
     "add" | "acrescentar" => read_addition(edit words)
     "retire" | "retirar" => read_retirement(edit words)
-    else =>
-      fail reading.expected("survey, resurvey, split, merge, renumber, move, add or retire", verb)
+    "redraw" | "redesenhar" => :redraw([read_transfer(edit words, line)])
+    else => fail reading.expected(
+      "survey, resurvey, split, merge, renumber, move, add, retire or redraw",
+      verb,
+    )
   }
 }
 
@@ -158,6 +174,28 @@ fn read_retirement(edit words: Words) -> Change {
   :retire(words.number(), area)
 }
 
+// 20 ha from 1 to 7, or rest from 1 to outside
+fn read_transfer(edit words: Words, line: Int) -> Transfer {
+  area: Area? = if words.accept(rest) { none } else { words.area() }
+  words.insist_on(from)
+  giver = read_end(edit words)
+  words.insist_on(to)
+  taker = read_end(edit words)
+  if giver is none and taker is none {
+    fail reading.Unreadable { message: "Ground from outside has to go to a field." }
+  }
+
+  if giver is none and area is none {
+    fail reading.Unreadable { message: "Ground from outside needs an area, in place of “rest”." }
+  }
+
+  Transfer { line, giver, taker, area }
+}
+
+fn read_end(edit words: Words) -> Text? {
+  if words.accept(outside) { none } else { words.number() }
+}
+
 // Says what a note did, in the past tense.
 pub fn Change.describe(self, mark: DecimalMark) -> Text {
   match self {
@@ -170,5 +208,21 @@ pub fn Change.describe(self, mark: DecimalMark) -> Text {
     :add(area, taker) => "{hectares(area, mark)} of new ground added to {taker}"
     :retire(number, some(area)) => "{hectares(area, mark)} of {number} retired"
     :retire(number, none) => "{number} retired"
+    :redraw(lines) => {
+      givers = named(lines.map(it => it.giver), "new ground")
+      "{givers} redrawn into {named(lines.map(it => it.taker), "retired land")}"
+    }
   }
+}
+
+// A large block's fields are counted, since their numbers would fill the page.
+const max_named = 12
+
+// As in "7, 8 and retired land".
+fn named(ends: [Text?], name_of_outside: Str) -> Text {
+  var names = Set.of(ends.filter_map(end => end)).keys()
+  text_order.sort_by(edit names, number => number)
+  if names.size > max_named { names = [names.size.with_noun("field", "fields")] }
+  if ends.has(none) { names.push(name_of_outside) }
+  listed(names)
 }

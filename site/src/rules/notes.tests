@@ -33,6 +33,28 @@ test "notes can be in Portuguese, with decimal commas" {
   expect change_in("passar 4 ha do 9 para 10") == change_in("move 4 ha from 9 to 10")
 }
 
+fn transfer(giver: Text?, taker: Text?, area: Area?) -> Change? {
+  some(:redraw([Transfer { line: 1, giver, taker, area }]))
+}
+
+test "a redrawing's line is written as a move is, or with the rest, or with outside" {
+  expect change_in("redraw 20ha of field 01 into 7a") == transfer("1", "7A", 200_000)
+  expect change_in("Redraw Rest from 1 to Outside") == transfer("1", none, none)
+  expect change_in("redesenhar resto do 1 para fora") == transfer("1", none, none)
+  expect change_in("redesenhar 3,5 ha de fora para 7", mark: :comma) == transfer(none, "7", 35_000)
+}
+
+test "ground from outside has an area, and goes to a field" {
+  expect problem_in("2020-01-01 redraw 5 ha from outside to outside")
+    == "Ground from outside has to go to a field."
+  expect problem_in("2020-01-01 redraw rest from outside to 3")
+    == "Ground from outside needs an area, in place of “rest”."
+}
+
+test "only a redrawing knows the rest, or outside" {
+  expect change_in(each("move rest from 1 to 2", "move 5 ha from 1 to outside")) is none
+}
+
 test "a note keeps its line, its day and its remark" {
   notebook = read("# Old book\n\n10/03/2018: retire 5  # reservoir\n", :point)
   expect notebook.problems == []
@@ -91,6 +113,8 @@ test "a # before any figure of any kind of note is reported" {
     "move 4 ha from 9 to 10",
     "add 2 ha to 5",
     "retire 3 ha from 5",
+    "redraw 4 ha from 9 to 10",
+    "redraw rest from 9 to 10",
   ).split_text(" ")
   for at, word in words {
     if not word.bytes.any(byte => byte.is_digit()) { continue }
@@ -119,6 +143,8 @@ const forms: [Str] = [
   "add A to F",
   "retire F",
   "retire A from F",
+  "redraw A from F to F",
+  "redraw rest from F to F",
 ]
 
 fn written_out(words: [Str], area: Str) -> Text {

@@ -1,5 +1,6 @@
 // Works out what one note does to the ground, and checks its areas.
 import time { Date }
+import ./block { Fault }
 import ./meaning { all_differ, are_fields, area_on, draws, fits, gives, takes }
 import ./notes { Change, Piece }
 import ./succession { Area, Succession }
@@ -13,6 +14,7 @@ pub type Refusal =
   | named_twice(Text)
   | areas_disagree(on_record: Int, in_note: Int)
   | too_small(number: Text, has: Area, asked: Area)
+  | faulty_lines(List<Fault>)
 
 pub data Source { plot: Size, area: Area }
 
@@ -103,6 +105,7 @@ pub fn outline(land: Succession, day: Date, change: Change, tolerance: Tolerance
       part = Source { plot: field.plot, area: area else field.area }
       remainder(number, field, part.area) + [made_of(none, [part])]
     }
+    :redraw(lines) => block.outline(land, day, lines, tolerance)
   }
 }
 
@@ -173,7 +176,9 @@ fn merge(take fields: List<Source>, number: Str, stated: Area?, tolerance: Toler
 fn check_areas(on_record: Int, in_note: Int, tolerance: Tolerance) {
   claim succeeds == ((in_note - on_record).abs() * 100 <= on_record * tolerance)
 
-  if (i128(in_note) - on_record).abs() * 100 > i128(on_record) * tolerance {
-    fail Refusal.areas_disagree(on_record, in_note)
-  }
+  if not are_near(on_record, in_note, tolerance) { fail Refusal.areas_disagree(on_record, in_note) }
+}
+
+pub fn are_near(on_record: Int, in_note: Int, tolerance: Tolerance) -> Bool {
+  (i128(in_note) - on_record).abs() * 100 <= i128(on_record) * tolerance
 }
