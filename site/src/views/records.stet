@@ -74,15 +74,19 @@ view Settings() {
   </div>
 }
 
-table Sample | english: Str                         | portuguese: Str                      | meaning: Str {
-  survey     | "survey 12 at 64 ha"                 | "medir 12 com 64 ha"                 | "A field's first appearance"
-  split      | "split 12 into 12A 38 ha, 12B 26 ha" | "dividir 12 em 12A 38 ha, 12B 26 ha" | "Two or more pieces"
-  merge      | "merge 7, 8 into 7"                  | "unir 7, 8 em 7"                     | "Add “at 60 ha” to check the area"
-  renumber   | "renumber 3 as 4, 4 as 3"            | "renumerar 3 para 4, 4 para 3"       | "One or several, all at once"
-  move       | "move 10 ha from 9 to 7"             | "passar 10 ha do 9 para 7"           | "A boundary shifts"
-  retire     | "retire 5 ha from 1"                 | "retirar 5 ha do 1"                  | "Or “retire 1” for all of it"
-  add        | "add 6 ha to 2"                      | "acrescentar 6 ha ao 2"              | "Ground that had no cane before"
-  resurvey   | "resurvey 6 at 24 ha"                | "remedir 6 com 24 ha"                | "The same ground, measured again"
+table Sample   | english: Str                         | portuguese: Str                      | meaning: Str {
+  survey       | "survey 12 at 64 ha"                 | "medir 12 com 64 ha"                 | "A field's first appearance"
+  split        | "split 12 into 12A 38 ha, 12B 26 ha" | "dividir 12 em 12A 38 ha, 12B 26 ha" | "Two or more pieces"
+  merge        | "merge 7, 8 into 7"                  | "unir 7, 8 em 7"                     | "Add “at 60 ha” to check the area"
+  renumber     | "renumber 3 as 4, 4 as 3"            | "renumerar 3 para 4, 4 para 3"       | "One or several, all at once"
+  move         | "move 10 ha from 9 to 7"             | "passar 10 ha do 9 para 7"           | "A boundary shifts"
+  retire       | "retire 5 ha from 1"                 | "retirar 5 ha do 1"                  | "Or “retire 1” for all of it"
+  add          | "add 6 ha to 2"                      | "acrescentar 6 ha ao 2"              | "Ground that had no cane before"
+  resurvey     | "resurvey 6 at 24 ha"                | "remedir 6 com 24 ha"                | "The same ground, measured again"
+  redraw       | "redraw 20 ha from 1 to 7"           | "redesenhar 20 ha do 1 para 7"       | "One piece of a block that's redrawn"
+  rest         | "redraw rest from 1 to 1"            | "redesenhar resto do 1 para 1"       | "What the field's other lines leave"
+  to_outside   | "redraw 4 ha from 1 to outside"      | "redesenhar 4 ha do 1 para fora"     | "A piece that's retired"
+  from_outside | "redraw 3 ha from outside to 7"      | "redesenhar 3 ha de fora para 7"     | "A piece of new ground"
 }
 
 view NoteGuide() {
@@ -98,6 +102,11 @@ view NoteGuide() {
         <dd>{sample.meaning}</dd>
       }
     </dl>
+    <p>
+      "All the " <code>"redraw"</code>
+      " lines of one date happen together: “from” names a field on the old map, and “to” one on the new. Account for all of each field that gives. One that only gains needs a line such as "
+      <code>"redraw rest from 3 to 3"</code> "."
+    </p>
   </div>
 }
 

@@ -1,0 +1,151 @@
+// The agronomist's own cases of redrawing a block, read back from each stage.
+import csv
+import test_tabs { BrowserTab, css }
+import ./helpers { go_to, open_with, rows_of, status_of }
+
+with test_tabs
+
+const surveys: List<Text> = ["2019-01-01 survey 1 at 50 ha", "2019-01-01 survey 2 at 50 ha"]
+const cuts: List<Text> = ["2019-06-01;1;6000", "2019-06-01;2;3000"]
+
+fn dated(notes: [Str]) -> List<Text> { notes.map(note => "2020-02-01 {note}") }
+
+fn redraws(lines: [Str]) -> List<Text> { lines.map(line => "2020-02-01 redraw {line}") }
+
+// The notes begin on line 3, below the surveys.
+fn open_block(notes: [Text], harvests: [Text] = cuts) -> BrowserTab {
+  open_with([(surveys + notes).join("\n")], [harvests.join("\n")])
+}
+
+fn problems_in(tab: BrowserTab) -> List<Text> {
+  go_to(tab, "records")
+  tab.texts(css(".problems li"))
+}
+
+fn yields_in(tab: BrowserTab) -> List<Text> {
+  go_to(tab, "history")
+  rows_of(tab, ".history")
+}
+
+// Each row of the CSV: its field, total, measured and apportioned tonnes, and if it's an estimate.
+fn tonnes_in(tab: BrowserTab) -> List<Text> {
+  go_to(tab, "history")
+  tab.click("Download CSV")
+  file = tab.downloads().last() else panic("there's a download")
+  csv.rows(file.body.utf8_lossy(), ',')[1..].map(cells => cells[1..6].join(" "))
+}
+
+const exchange: [Str] = [
+  "20 ha from 1 to 2", "rest from 1 to 1", "20 ha from 2 to 1", "rest from 2 to 2",
+]
+
+test "two fields exchange ground, in any order and either language" {
+  tab = open_block(each(redraws(exchange), redraws(exchange.reversed()), [
+    "01/02/2020 redesenhar resto do 1 para 1",
+    "01/02/2020 redesenhar 20 ha do 2 para 1",
+    "2020-02-01 redraw rest from 2 to 2",
+    "01/02/2020 redesenhar 20 ha do 1 para 2",
+  ]))
+  expect problems_in(tab) == [] and status_of(tab, "records") == "6 notes, 2 harvests"
+  expect yields_in(tab) == ["1 | 50 | ≈96.0 | ≈96.0", "2 | 50 | ≈84.0 | ≈84.0"]
+  expect tonnes_in(tab) == ["1 4800.000 0.000 4800.000 yes", "2 4200.000 0.000 4200.000 yes"]
+}
+
+test "a harvest on the day of a redrawing counts for the new field, and is questioned" {
+  tab = open_block(redraws(exchange), harvests: cuts + ["2020-01-31;1;500", "2020-02-01;1;500"])
+  expect problems_in(tab)
+    == ["Line 4 Field 1 was redrawn that same day. This counts for the new one."]
+  expect tonnes_in(tab) == ["1 5600.000 500.000 5100.000 yes", "2 4400.000 0.000 4400.000 yes"]
+}
+
+// Three fields become two, with some ground retired and some new.
+fn open_replanting(later_harvests: [Text] = []) -> BrowserTab {
+  lines = redraws([
+    "30 ha from 1 to 7",
+    "20 ha from 1 to 7",
+    "rest from 3 to 7",
+    "40 ha from 2 to 8",
+    "10 ha from 2 to outside",
+    "10 ha from outside to 8",
+  ])
+  open_block(
+    lines + ["2019-01-01 survey 3 at 20 ha"],
+    harvests: cuts + ["2019-06-01;3;1000"] + later_harvests,
+  )
+}
+
+test "fields that go whole stay measured, and new ground lowers no yield" {
+  tab = open_replanting()
+  expect problems_in(tab) == []
+  expect yields_in(tab) == ["7 | 70 | 100.0 | 100.0", "8 | 50 | ≈60.0* | ≈60.0"]
+  expect tonnes_in(tab) == [
+    "7 7000.000 7000.000 0.000 no",
+    "8 2400.000 0.000 2400.000 yes",
+    "retired land 600.000 0.000 600.000 yes",
+  ]
+}
+
+test "a later harvest under a number that a redrawing gave up is held back" {
+  expect problems_in(open_replanting(later_harvests: ["2020-06-01;1;4000"])) == [
+    "Line 4 No field is numbered 1 on 2020-06-01 (it was given up on 2020-02-01), so 4,000 t are held back.",
+  ]
+}
+
+const resurveyed: [Str] = ["25 ha from 1 to 3", "25.5 ha from 1 to 4", "49.5 ha from 2 to 4"]
+
+test "pieces that are a little off their field still share all of its harvest" {
+  tab = open_block(redraws(resurveyed))
+  expect yields_in(tab) == ["3 | 25 | ≈118.8 | ≈118.8", "4 | 75 | ≈80.4 | ≈80.4"]
+  expect tonnes_in(tab) == ["3 2970.297 0.000 2970.297 yes", "4 6029.703 3000.000 3029.703 yes"]
+}
+
+test "every field that doesn't add up is to be mended, even if the block does" {
+  tab = open_block(redraws(["25 ha from 1 to 3", "26 ha from 1 to 4", "49 ha from 2 to 4"]))
+  expect problems_in(tab) == [
+    "Line 3 Field 1's lines account for 51 ha, but 50 ha are on record.",
+    "Line 5 Field 2's lines account for 49 ha, but 50 ha are on record.",
+  ]
+  expect status_of(tab, "records") == "2 lines to mend"
+}
+
+test "no harvest is carried while a redrawing has a line to mend" {
+  (lines, line) = each(
+    ("rest from 1 to 2", 3),
+    ("50 ha from 9 to 3", 3),
+    ("50 ha from 1 to 3,rest from 1 to 4", 4),
+    ("rest from 1 to 3,rest from 1 to 4", 4),
+    ("5 ha from outside to outside", 3),
+    ("rest from outside to 3", 3),
+  )
+  tab = open_block(redraws(lines.split_text(",")))
+  expect tab.texts(css(".problems.danger button")) == ["Line {line}"]
+  go_to(tab, "history")
+  expect tab.count(css(".history")) == 0 and tab.has_text(css(".alert"), "No harvest is carried")
+}
+
+test "a field that only gains gives itself its rest, and stays measured" {
+  tab = open_block(redraws(["rest from 1 to 2", "rest from 2 to 2"]))
+  expect yields_in(tab) == ["2 | 100 | 90.0 | 90.0"]
+  expect tonnes_in(tab) == ["2 9000.000 9000.000 0.000 no"]
+}
+
+test "an odd kilogram goes to the lower number, and not to retired land" {
+  (other, rows) = each(
+    ("9", ["9 3000.001 0.000 3000.001 yes", "10 3000.000 0.000 3000.000 yes"]),
+    ("outside", ["10 3000.001 0.000 3000.001 yes", "retired land 3000.000 0.000 3000.000 yes"]),
+  )
+  lines = redraws(["25 ha from 1 to 10", "25 ha from 1 to {other}"])
+  tab = open_block(each(lines, lines.reversed()), harvests: ["2019-06-01;1;6000.001"])
+  expect tonnes_in(tab) == rows.map(row => Text(row))
+}
+
+test "a redrawing takes the place of its first line among the day's notes" {
+  tab = open_block(dated([
+    "renumber 2 as 5",
+    "redraw 50 ha from 5 to 6",
+    "renumber 6 as 2",
+    "redraw 50 ha from 1 to 6",
+  ]))
+  expect yields_in(tab) == ["2 | 100 | 90.0 | 90.0"]
+  expect tonnes_in(tab) == ["2 9000.000 9000.000 0.000 no"]
+}
