@@ -1,4 +1,5 @@
 // Reconstructs the succession of fields, by following the notes in the order of their dates.
+import extra/text_order
 import ./block
 import ./enacting { is_no_later }
 import ./meaning { fits, is_followed }
@@ -20,6 +21,28 @@ pub data Step {
 }
 
 pub fn Step.area_after(self) -> Int { @area_before + @new_ground - @retired + @difference }
+
+// How far a survey is from the area `before` it. It has a number if it's about just one of a step's
+// fields.
+pub data Difference { number: Text?, before: Int, area: Int }
+
+// A redrawing has one for each field, since one's gain could hide another's loss.
+pub fn Step.differences(self, land: Succession) -> List<Difference> {
+  if @note.change is not :redraw(_) {
+    if @difference == 0 { return [] }
+    return [Difference { number: none, before: @area_before, area: @difference }]
+  }
+
+  var found = @ended.map(at => {
+    plot = land.plots[at]
+    given = plot.heirs().sum(heir => heir.area)
+    Difference { number: plot.number, before: plot.area, area: given - plot.area }
+  })
+
+  found.retain(it => it.area != 0)
+  text_order.sort_by(edit found, it => it.number else "")
+  found
+}
 
 pub data Refused { note: Note, reason: Refusal }
 

@@ -2,7 +2,7 @@
 import fields
 import time { Date }
 import extra/data_table
-import ../rules/estate { Step }
+import ../rules/estate { Difference, Step }
 import ../rules/figures
 import ../state
 import ./shown
@@ -27,7 +27,7 @@ view Balance() {
       <div><dt>"In today's fields"</dt><dd>{shown.hectares(balance.today)}</dd></div>
     </dl>
     <p class="muted">
-      "A split or a merger may differ from the area on record by {state.tolerance}%. Its harvests are still shared out in full."
+      "A split, a merger or each field of a redrawing may differ from the area on record by {state.tolerance}%. Its harvests are still shared out in full."
     </p>
   </section>
 }
@@ -68,6 +68,8 @@ fn row_for(step: Step) -> Row {
 
 view Steps() {
   live rows = state.farm.steps.map(step => row_for(step))
+  live differences =
+    Map.of(state.farm.steps, step => (step.note.line, step.differences(state.farm.land)))
   live columns = [
     data_table.column("day", "Date", cell_class: "card-top"),
     data_table.column("note", "Note", cell_class: "wrap", also_shows: ["remark"]),
@@ -85,13 +87,15 @@ view Steps() {
       <data_table.Search table={@table} label="Find a note"/>
     </header>
     <data_table.Table table={@table} label="Areas" class="areas">
-      view cell(row, column) { <Cell row={row} column={column}/> }
+      view cell(row, column) {
+        <Cell row={row} differences={@differences.get(row.line) else []} column={column}/>
+      }
     </data_table.Table>
     if @rows.size > shown.page_size { <data_table.Footer table={@table}/> }
   </section>
 }
 
-view Cell(row: Row, column: Str) {
+view Cell(row: Row, differences: [Difference], column: Str) {
   match column {
     "day" => "{row.day}"
     "note" => <span>
@@ -101,10 +105,20 @@ view Cell(row: Row, column: Str) {
     "before" => if row.before > 0 { {plain(row.before)} }
     "new_ground" => if row.new_ground > 0 { {signed(row.new_ground)} }
     "retired" => if row.retired > 0 { {signed(-row.retired)} }
-    "difference" => if row.difference != 0 {
-      part = F64(row.difference.abs()) * 100.0 / F64(row.before)
-      <span class="badge warning">"{signed(row.difference)} ({shown.rounded(part, 1)}%)"</span>
-    }
+    "difference" => if not differences.is_empty() { <Differences differences={differences}/> }
     else => "{plain(row.after)}"
   }
+}
+
+view Differences(differences: [Difference]) {
+  <span class="differences">
+    for at, difference in differences key at {
+      part = F64(difference.area.abs()) * 100.0 / F64(difference.before)
+      <span class="badge warning">
+        if difference.number is some(number) { "Field {number}: " }
+        "{signed(difference.area)} ({shown.rounded(part, 1)}%)"
+      </span>
+      " "
+    }
+  </span>
 }

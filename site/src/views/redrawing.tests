@@ -149,3 +149,22 @@ test "a redrawing takes the place of its first line among the day's notes" {
   expect yields_in(tab) == ["2 | 100 | 90.0 | 90.0"]
   expect tonnes_in(tab) == ["2 9000.000 9000.000 0.000 no"]
 }
+
+test "a redrawing is one entry in the account of hectares" {
+  tab = open_replanting()
+  go_to(tab, "areas")
+  expect rows_of(tab, ".areas")[3..] == [
+    "2020-02-01 | 1, 2, 3 and new ground redrawn into 7, 8 and retired land | 120 | +10 | −10 |  | 120",
+  ]
+  expect tab.texts(css(".stats dd")) == ["130 ha", "−10 ha", "0 ha", "120 ha"]
+  expect status_of(tab, "areas") == "Every hectare agrees"
+}
+
+test "each field's survey difference is shown, even if they cancel out" {
+  tab = open_block(each(redraws(resurveyed), redraws(resurveyed.reversed())))
+  go_to(tab, "areas")
+  expect rows_of(tab, ".areas")[2..] == [
+    "2020-02-01 | 1 and 2 redrawn into 3 and 4 | 100 |  |  | Field 1: +0.5 (1.0%) Field 2: −0.5 (1.0%) | 100",
+  ]
+  expect status_of(tab, "areas") == "2 survey differences"
+}

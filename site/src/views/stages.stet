@@ -63,7 +63,7 @@ fn status_of(stage: Stage) -> Status {
 fn good(text: Str) -> Status { Status { health: :good, text } }
 
 fn areas_status() -> Status {
-  differences = state.farm.steps.count(step => step.difference != 0)
+  differences = state.farm.steps.sum(step => step.differences(state.farm.land).size)
   if differences == 0 { return good("Every hectare agrees") }
   good(differences.with_noun("survey difference", "survey differences"))
 }

@@ -1,0 +1,1 @@
+.differences { display: inline-grid; justify-items: end; gap: 0.2rem }
