@@ -72,10 +72,8 @@ pub fn about_notes(estate: Estate, today: Date, mark: DecimalMark) -> List<Probl
   for step in estate.steps {
     line = step.note.line
     if step.note.day > today {
-      doubts.push(Problem {
-        line,
-        message: "This date is still to come, but the note counts as done.",
-      })
+      message = "This date is still to come, but the note counts as done."
+      doubts.append(step.note.lines().map(it => Problem { line: it, message }))
     }
 
     // A resurvey has no tolerance to keep to, so a slip in one would otherwise go unnoticed.
@@ -150,9 +148,10 @@ fn repeats(cuts: [Harvest]) -> List<Problem> {
 fn on_day_of_change(estate: Estate, plot: Size, cuts: [Harvest]) -> List<Problem> {
   step = estate.origin_of(plot)
   number = estate.land.plots[plot].number
+  is_all_new = estate.new_ground_in(plot) == estate.land.plots[plot].area
   is_reused =
     estate.land.plots[..plot].any(it => it.number == number and it.ending?.day == step.note.day)
-  if step.ended.is_empty() and not is_reused { return [] }
+  if is_all_new and not is_reused { return [] }
   cuts
     .filter(cut => cut.day == step.note.day)
     .map(

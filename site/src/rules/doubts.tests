@@ -62,3 +62,23 @@ test "a harvest is questioned on the day that its number passes to newly surveye
   expect about_harvests(estate, records, by_season, today, :point).map(problem => problem.message)
     == ["Field 12 was redrawn that same day. This counts for the new one."]
 }
+
+fn doubts_about_notes(lines: [Str]) -> List<Problem> {
+  estate = estate_from(lines)
+  expect estate.refused is none
+  about_notes(estate, today, :point)
+}
+
+test "each line of a redrawing that's still to come is questioned" {
+  lines = ["2091-01-01 redraw 5 ha from 5 to 6", notes, "2091-01-01 redraw rest from 5 to 5"]
+  message = "This date is still to come, but the note counts as done."
+  expect doubts_about_notes(lines) == [Problem { line: 1, message }, Problem { line: 4, message }]
+}
+
+test "a field that's all new ground is as one that's surveyed, for a harvest on its first day" {
+  lines = ["rest from 5 to 6", "100 ha from outside to 5", "100 ha from outside to 7"]
+  estate = estate_from([notes, lines.map(it => "2021-01-01 redraw {it}").join("\n")])
+  records = harvests_from(["2021-01-01 5 8000", "2021-01-01 6 8000", "2021-01-01 7 8000"])
+  by_season = seasons.convert(estate.land, records, 4)
+  expect about_harvests(estate, records, by_season, today, :point).map(it => it.line) == [1, 2]
+}

@@ -36,6 +36,10 @@ pub fn Change.transfers(self) -> [Transfer] {
 
 pub data Note { line: Int, day: Date, change: Change, remark: Text = "" }
 
+pub fn Note.lines(self) -> List<Int> {
+  if @change is :redraw(transfers) { transfers.map(it => it.line) } else { [@line] }
+}
+
 pub data Notebook { notes: List<Note> = [], problems: List<Problem> = [] }
 
 pub fn read(text: Str, mark: DecimalMark) -> Notebook {
