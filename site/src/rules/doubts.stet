@@ -68,7 +68,7 @@ pub fn absence(land: Succession, number: Str, day: Date) -> Text {
 }
 
 pub fn about_notes(estate: Estate, today: Date, mark: DecimalMark) -> List<Problem> {
-  var doubts = List<Problem>()
+  var doubts = mixed_yields(estate)
   for step in estate.steps {
     line = step.note.line
     if step.note.day > today {
@@ -84,6 +84,38 @@ pub fn about_notes(estate: Estate, today: Date, mark: DecimalMark) -> List<Probl
   }
 
   doubts.sorted_by(problem => problem.line)
+}
+
+// Joining fields and then dividing them is how a block was redrawn before there was `redraw`. A
+// joined field is followed through that day's other notes, as far as a split makes new ones of it.
+fn mixed_yields(estate: Estate) -> List<Problem> {
+  var doubts = List<Problem>(), joined = Set<Size>()
+  for step in estate.steps {
+    change = step.note.change
+    for at in step.ended {
+      plot = estate.land.plots[at]
+      if not joined.has(at) or plot.since != step.note.day { continue }
+      if change is :split(_, _) | :move(_, _, _) and plot.heirs().size > 1 {
+        number = plot.number else panic("only a field is divided")
+        doubts.push(Problem {
+          line: step.note.line,
+          message: "Field {number} was joined with other ground earlier that day, so dividing it mixes their yields. Use “redraw” to say where each piece went.",
+        })
+      }
+
+      if change is not :split(_, _) {
+        for heir in plot.heirs() { joined.add(heir.plot) }
+      }
+    }
+
+    if change is :merge(_, taker, _) | :move(_, _, taker) {
+      for at in step.drawn {
+        if estate.land.plots[at].number == taker { joined.add(at) }
+      }
+    }
+  }
+
+  doubts
 }
 
 const still_to_come = "This date is still to come. Check the day, the month and the year."

@@ -82,3 +82,47 @@ test "a field that's all new ground is as one that's surveyed, for a harvest on 
   by_season = seasons.convert(estate.land, records, 4)
   expect about_harvests(estate, records, by_season, today, :point).map(it => it.line) == [1, 2]
 }
+
+// Which of one day's notes are questioned, counting from 1.
+fn questioned_among(changes: [Str]) -> List<Int> {
+  surveys = List.filled_by(3, at => "2019-01-01 survey {at + 1} at 50 ha")
+  lines = changes.map(change => "2020-02-01 {change}") + surveys
+  doubts_about_notes([lines.join("\n")]).map(problem => problem.line)
+}
+
+const merger = "merge 1, 2 into 1"
+const halving = "split 1 into 1 50 ha, 2 50 ha"
+
+test "dividing a field that was made or enlarged earlier that day is questioned" {
+  expect questioned_among([merger, halving]) == [2]
+  expect questioned_among([merger, "move 5 ha from 1 to 3"]) == [2]
+  expect questioned_among(["move 50 ha from 2 to 1", halving]) == [2]
+  expect questioned_among([
+    "move 9 ha from 2 to 1",
+    "move 5 ha from 1 to 3",
+    "move 5 ha from 1 to 2",
+  ]) == [2, 3]
+}
+
+test "a joined field is followed through the day's other notes, as far as its split" {
+  expect questioned_among(["merge 1, 2 into 9", "renumber 9 as 1", halving]) == [3]
+  between =
+    each("resurvey 1 at 101 ha", "add 1 ha to 1", "retire 0.5 ha of 1", "redraw rest from 1 to 1")
+  expect questioned_among([merger, between, halving]) == [3]
+  expect questioned_among([merger, halving, "split 2 into 4 25 ha, 5 25 ha"]) == [2]
+}
+
+test "no other way of joining or dividing is questioned" {
+  changes: List<Str> = each(
+    ["move 5 ha from 1 to 2", "move 5 ha from 1 to 3"],
+    ["move 5 ha from 1 to 3", "move 5 ha from 2 to 3"],
+    ["split 1 into 1 25 ha, 4 25 ha", "merge 4, 2 into 2"],
+    ["add 50 ha to 1", "retire 2", halving],
+    ["redraw rest from 1 to 1", "redraw rest from 2 to 1", halving],
+    [merger, "move 100 ha from 1 to 3"],
+    [merger, "retire 5 ha from 1"],
+    [merger, "redraw 50 ha from 1 to 1", "redraw rest from 1 to 2"],
+    [merger, "renumber 1 as 3, 3 as 1", "move 5 ha from 1 to 3"],
+  )
+  expect questioned_among(changes) == []
+}

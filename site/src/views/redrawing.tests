@@ -168,3 +168,20 @@ test "each field's survey difference is shown, even if they cancel out" {
   ]
   expect status_of(tab, "areas") == "2 survey differences"
 }
+
+fn mixes(line: Int, field: Int) -> Text {
+  "Line {line} Field {field} was joined with other ground earlier that day, so dividing it mixes their yields. Use “redraw” to say where each piece went."
+}
+
+test "an exchange by two moves keeps its figures, and the second is questioned" {
+  tab = open_block(dated(["move 20 ha from 1 to 2", "move 20 ha from 2 to 1"]))
+  expect problems_in(tab) == [mixes(4, 2)]
+  expect yields_in(tab) == ["1 | 50 | ≈102.9 | ≈102.9", "2 | 50 | ≈77.1 | ≈77.1"]
+}
+
+test "a merged field is still shared evenly, and its split is only questioned that same day" {
+  day = each("2020-02-01", "2020-02-02")
+  tab = open_block(["2020-02-01 merge 1, 2 into 1", "{day} split 1 into 1 50 ha, 2 50 ha"])
+  expect problems_in(tab) == if day == "2020-02-01" { [mixes(4, 1)] } else { [] }
+  expect yields_in(tab) == ["1 | 50 | ≈90.0 | ≈90.0", "2 | 50 | ≈90.0 | ≈90.0"]
+}
