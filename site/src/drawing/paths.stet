@@ -1,5 +1,5 @@
 // Turns a river's bands and ribbons into the outlines that SVG draws.
-import ./river { Band, Ribbon, River }
+import ./river { Band, Inflow, Ribbon, River }
 
 data Point { x: F64, y: F64 }
 
@@ -29,6 +29,14 @@ pub fn of_ribbon(river: River, ribbon: Ribbon) -> Text {
       Point { x: right, y: end.top + end.thickness },
     ],
   )
+}
+
+// It starts from a point, halfway through the bend, so that it touches no earlier band.
+pub fn of_inflow(river: River, inflow: Inflow) -> Text {
+  right = river.straight_at(inflow.column)
+  bottom = inflow.end.top + inflow.end.thickness
+  tip = Point { x: (river.bend_at(inflow.column) + right) / 2.0, y: bottom }
+  between([tip, Point { x: right, y: inflow.end.top }], [tip, Point { x: right, y: bottom }])
 }
 
 fn between(upper: [Point], lower: [Point]) -> Text { "M{along(upper)}L{along(lower.reversed())}Z" }

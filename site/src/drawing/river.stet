@@ -19,6 +19,9 @@ pub data Band { key plot: Size, first: Size, tops: List<F64>, thickness: F64 }
 // The ground that passes from one band to another, where a column begins.
 pub data Ribbon { from: Size, to: Size, column: Size, start: Span, end: Span }
 
+// A redrawing's piece of new ground, which comes from no band.
+pub data Inflow { key to: Size, column: Size, end: Span }
+
 pub data Span { top: F64, thickness: F64 }
 
 // `room` is the width to fill. A river that needs more is drawn wider, and then scaled down.
@@ -26,6 +29,7 @@ pub data River {
   days: List<Date>,
   bands: List<Band>,
   ribbons: List<Ribbon>,
+  inflows: List<Inflow>,
   room: F64,
   height: F64,
 }
@@ -66,6 +70,7 @@ pub fn lay_out(estate: Estate, kinship: Kinship, plots: [Size], room: F64) -> Ri
     days,
     bands: bands.values(),
     ribbons: ribbons_between(estate, kinship, bands),
+    inflows: bands.values().filter_map(band => inflow_of(estate, band)),
     room,
     height: top,
   }
@@ -130,6 +135,15 @@ fn ribbons_between(estate: Estate, kinship: Kinship, bands: Map<Size, Band>) -> 
   }
 
   ribbons
+}
+
+// It fills the room that the ribbons leave at the foot of the band.
+fn inflow_of(estate: Estate, band: Band) -> Inflow? {
+  new_ground = estate.new_ground_in(band.plot)
+  if new_ground == 0 or estate.origin_of(band.plot).note.change is not :redraw(_) { return none }
+  thickness = share(band, new_ground, estate.land.plots[band.plot].area)
+  end = Span { top: band.tops[0] + band.thickness - thickness, thickness }
+  Inflow { to: band.plot, column: band.first, end }
 }
 
 pub fn Band.last_top(self) -> F64 { @tops[@tops.size - 1] }

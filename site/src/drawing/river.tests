@@ -73,3 +73,28 @@ test "a band and its ribbon are outlined edge to edge" {
   expect paths.of_ribbon(river, river.ribbons[0])
     == "M546.0,30.0C570.0,30.0 570.0,33.5 594.0,33.5L594.0,63.5C570.0,63.5 570.0,60.0 546.0,60.0Z"
 }
+
+test "a redrawing takes one column, where its pieces fill each new band from top to bottom" {
+  lines = [
+    "10 ha from 1 to 2",
+    "15 ha from 1 to 2",
+    "rest from 1 to 1",
+    "rest from 2 to 2",
+    "25 ha from outside to 2",
+  ]
+  river = river_of([lines.map(line => "2020-01-01 redraw {line}").join("\n")])
+  expect river.days.size == 2 and river.bands.size == 4
+  expect river.ribbons.map(ribbon => (ribbon.from, ribbon.to)) == [(0, 2), (0, 3), (1, 3)]
+  band = band_of(river, 3)
+  ends = river.ribbons[1..].map(ribbon => ribbon.end) + river.inflows.map(inflow => inflow.end)
+  quarters = ends.map(
+    end => [end.top - band.tops[0], end.thickness]
+      .map(it => (it * 4.0 / band.thickness).to_fixed(3))
+      .join("+")
+  )
+  expect quarters == ["0.000+1.000", "1.000+2.000", "3.000+1.000"]
+}
+
+test "only a redrawing's new ground is drawn flowing in" {
+  expect river_of(["2020-01-01 add 5 ha to 1"]).inflows.is_empty()
+}

@@ -1,6 +1,6 @@
 // The agronomist's own cases of redrawing a block, read back from each stage.
 import csv
-import test_tabs { BrowserTab, css }
+import test_tabs { BrowserTab, css, wait }
 import ./helpers { go_to, open_with, rows_of, status_of }
 
 with test_tabs
@@ -184,4 +184,53 @@ test "a merged field is still shared evenly, and its split is only questioned th
   tab = open_block(["2020-02-01 merge 1, 2 into 1", "{day} split 1 into 1 50 ha, 2 50 ha"])
   expect problems_in(tab) == if day == "2020-02-01" { [mixes(4, 1)] } else { [] }
   expect yields_in(tab) == ["1 | 50 | ≈90.0 | ≈90.0", "2 | 50 | ≈90.0 | ≈90.0"]
+}
+
+test "the lookup says where an old field's ground is today" {
+  tab = open_block(redraws(exchange))
+  go_to(tab, "succession")
+  tab.type("Field", "1")
+  tab.type("On", "2019-06-01")
+  expect tab.texts(css(".story > div")) == [
+    "2019-01-01 1 surveyed at 50 ha",
+    "2020-02-01 1 and 2 redrawn into 1 and 2",
+    "Today ≈60% in field 1 and ≈40% in field 2",
+  ]
+}
+
+test "a redrawing is drawn as one step, with each of its five pieces and no other field" {
+  tab = open_replanting()
+  go_to(tab, "succession")
+  expect tab.texts(css(".day")) == ["2019-01-01", "2020-02-01"]
+  expect tab.texts(css(".band text:not(.last)"))
+    == ["1 50 ha", "7 70 ha", "3 20 ha", "2 50 ha", "8 50 ha", "Retired 10 ha"]
+  expect (tab.count(css(".ribbon")), tab.count(css(".ribbon.new-ground"))) == (5, 1)
+}
+
+// Each of 300 fields gives a quarter to its own number, and a quarter to each of the next three.
+test "a redrawing of 1,200 lines balances, and every stage opens" {
+  set_time_limit(120s)
+  var notes = List<Text>(), harvests = List<Text>()
+  for number in 1..=300 {
+    notes.push("2019-01-01 survey {number} at 40 ha")
+    harvests.push("2019-06-01;{number};{3000 + 4 * number}")
+    for ahead in 0..4 {
+      notes.push("2020-02-01 redraw 10 ha from {number} to {(number + ahead - 1) % 300 + 1}")
+    }
+  }
+
+  tab = open_with([notes.join("\n")], [harvests.join("\n")])
+  expect status_of(tab, "records") == "1,500 notes, 300 harvests"
+  rows = tonnes_in(tab)
+  expect [rows[0], rows[3]] == ["1 3898.000 0.000 3898.000 yes", "4 3010.000 0.000 3010.000 yes"]
+  go_to(tab, "carrying")
+  expect tab.texts(css(".balances td:nth-child(3), .balances .badge")) == ["1,080,600.000", "0 kg"]
+  go_to(tab, "areas")
+  tab.type("Find a note", "redrawn")
+  wait(1s)
+  expect rows_of(tab, ".areas")
+    == ["2020-02-01 | 300 fields redrawn into 300 fields | 12,000 |  |  |  | 12,000"]
+  go_to(tab, "succession")
+  tab.click("Only related fields")
+  expect (tab.count(css(".band")), tab.count(css(".ribbon"))) == (600, 1_200)
 }

@@ -15,6 +15,7 @@ path { --ground: light-dark(oklch(0.81 0.105 var(--hue)), oklch(0.48 0.09 var(--
 
 /* The stroke keeps a sliver of ground in sight. */
 .ribbon { opacity: 0.6; stroke: var(--ground); stroke-width: 0.8 }
+.new-ground { --ground: var(--muted-foreground) }
 .retired path { fill: var(--accent) }
 .retired text { paint-order: stroke; stroke: var(--card); stroke-width: 4px }
 .picked path { stroke: var(--foreground); stroke-width: 1.8 }

@@ -36,6 +36,13 @@ pub view RiverChart(label: Str, plots: List<Size>, picked: Size? = none, on.pick
           d={paths.of_ribbon(@layout, ribbon)}
         />
       }
+      for inflow in @layout.inflows {
+        <path
+          class="ribbon new-ground"
+          class.faded={not @related.has(inflow.to)}
+          d={paths.of_inflow(@layout, inflow)}
+        />
+      }
       for band in @layout.bands {
         <PlotBand
           layout={@layout}
