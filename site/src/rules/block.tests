@@ -148,3 +148,32 @@ test "a redrawing that's refused changes nothing, and those before it stay" {
   ])
   expect refused.refused?.note.line == 5 and refused.land == estate.land
 }
+
+// In History's order, and with few sizes, so that remainders often tie.
+const places: [Str] = ["1", "2", "9", "10", "10A", "outside"]
+type Place = Int where 0 <= it < 6
+type Hectares = Int where 1 <= it <= 4
+type Lines = List<(Place, Hectares)> where 1 <= it.size <= 8
+
+test "a harvest goes just to its own field's places, by largest remainders" (
+  own: Lines,
+  others: Lines,
+  kilos: u32,
+) {
+  whole = own.sum(line => line.1)
+  land = after(
+    ["resurvey 1 at {whole} ha", "resurvey 2 at {others.sum(line => line.1)} ha"]
+      + [others.map(((to, ha)) => "redraw {ha} ha from 2 to {places[to]}").join("\n2020-02-01 ")]
+      + [own.map(((to, ha)) => "redraw {ha} ha from 1 to {places[to]}").join("\n2020-02-01 ")]
+  ).land
+
+  var due = Map<Int, Int>()
+  for (to, ha) in own { due.get_or_insert(to, 0) += Int(kilos) * ha }
+  odd = Int(kilos) - due.values().sum(it => it / whole)
+  lucky = due.keys().sorted_by(to => (-(due[to] % whole), to))[..odd]
+  expected = due.map((to, it) => (places[to], it / whole + if lucky.has(to) { 1 } else { 0 }))
+
+  outcome = carrying.carry(land, 0, kilos)
+  shares = outcome.shares.map((plot, share) => (land.plots[plot].number else "outside", share))
+  expect shares.sorted() == expected.sorted() and outcome.is_estimate == (due.size > 1)
+}

@@ -115,9 +115,9 @@ fn Farm.roughly(self, area: Int) -> Int {
   max(1, area + sim.one_of([0, most, -most, Sim.below(2 * most + 1) - most]))
 }
 
-type Change = survey | resurvey | split | merge | renumber | move | add | retire
+type Change = survey | resurvey | split | merge | renumber | move | add | retire | redraw
 
-// Returns the note to write, if such a change can be made.
+// Returns the note to write, if such a change can be made. A redrawing has a line for each piece.
 fn Farm.redraw(edit self, change: Change) -> Text? {
   used = shuffled(@fields.keys())
   match change {
@@ -153,6 +153,7 @@ fn Farm.redraw(edit self, change: Change) -> Text? {
       gives_area = @fields.has(number) or Sim.below(2) == 0
       if gives_area { "retire {ha(part.area)} of {number}" } else { "retire {number}" }
     }
+    :redraw => @redraw_block(used[..min(used.size, Sim.below(5))])
   }
 }
 
@@ -195,6 +196,60 @@ fn Farm.renumber(edit self, earlier: [Int]) -> Text? {
   "renumber {List.filled_by(earlier.size, at => "{earlier[at]} as {later[at]}").join(", ")}"
 }
 
+// All the givers are taken up before any piece is laid down. A place with no number is outside.
+fn Farm.redraw_block(edit self, givers: [Int]) -> Text? {
+  grounds = givers.map(number => @give_up(number))
+  free = @free_numbers()
+  takers = free[..min(free.size, 1 + Sim.below(4))]
+  var lines = List<Text>()
+  for at, ground in grounds {
+    has_rest = Sim.below(2) == 0
+    whole = if has_rest { ground.area } else { @roughly(ground.area) }
+    var pieces = Map<Int?, Int>()
+    for i, area in parts_of(whole) {
+      place: Int? = if Sim.below(5) == 0 { none } else { sim.one_of(takers) }
+      pieces.get_or_insert(place, 0) += area
+      amount = if has_rest and i == 0 { "rest" } else { ha(area) }
+      to = place.map(number => "{number}") else "outside"
+      insert_anywhere(edit lines, "redraw {amount} from {givers[at]} to {to}")
+    }
+
+    for place, area in pieces {
+      @lay_down(
+        if pieces.size == 1 { Ground { ..ground, area } } else { ground.piece(area, whole) },
+        place,
+      )
+    }
+  }
+
+  for _ in 0..if takers.is_empty() { 0 } else { Sim.below(3) } {
+    (added, number) = (@new_ground(), sim.one_of(takers))
+    @lay_down(added, number)
+    insert_anywhere(edit lines, "redraw {ha(added.area)} from outside to {number}")
+  }
+
+  if lines.is_empty() { none } else { lines.join("\n") }
+}
+
+fn parts_of(whole: Int) -> List<Int> {
+  var parts = List<Int>(), left = whole
+  while left > 0 {
+    part = if parts.size == 3 or Sim.below(3) == 0 { left } else { 1 + Sim.below(left) }
+    parts.push(part)
+    left -= part
+  }
+
+  parts
+}
+
+fn Farm.lay_down(edit self, ground: Ground, place: Int?) {
+  if place is some(number) {
+    @fields.get_or_insert(number, Ground { area: 0 }).absorb(ground)
+  } else {
+    @retired.absorb(ground)
+  }
+}
+
 fn Farm.cut(edit self, number: Int, kilos: Int) {
   insert_anywhere(edit @cuts, "{@today} {number} {kilos / 1000}.{(kilos % 1000).zero_pad(3)}")
   year = (Int(@today.year) * 12 + @today.month - @first_month) / 12
@@ -210,9 +265,25 @@ fn Farm.cut(edit self, number: Int, kilos: Int) {
   heap.cuts.add(@cuts.size)
 }
 
-// A day's changes come before its harvests. The days are written down in any order.
+// A day's changes come before its harvests. The days are written down in any order. A day has
+// one redrawing at most, and all but its first line are scattered among the notes that follow it.
 fn Farm.live(edit self, changes: [Change], cuts: [u32]) {
-  notes = changes.filter_map(change => @redraw(change))
+  var notes = List<Text>(), later_lines = List<Text>(), redrawn_by: Int? = none
+  for change in changes {
+    if change == :redraw and redrawn_by is not none { continue }
+    note = @redraw(change) else continue
+    lines = note.lines()
+    notes.push(lines[0])
+    for line in lines[1..] { later_lines.push(line) }
+    if change == :redraw { redrawn_by = notes.size }
+  }
+
+  if redrawn_by is some(first) {
+    for line in later_lines {
+      notes.insert(first + Sim.below(notes.size - first + 1), line)
+    }
+  }
+
   insert_anywhere(edit @notes, notes.map(note => "{@today} {note}").join("\n"))
   for kilos in cuts {
     @cut(sim.one_of(numbers), sim.one_of([Int(kilos), Sim.below(9_000_000)]))
@@ -283,6 +354,29 @@ test "the estate's hectares are the model's" (story: Story) {
     retired: farm.retired.area,
     difference: today + farm.retired.area - farm.brought_in,
     today,
+  }
+}
+
+test "the order of a redrawing's lines changes nothing" (story: Story) {
+  var farm = story.lived()
+  farm.live([:redraw], [])
+  (found, by_season) = farm.converted()
+  for edit paragraph in farm.notes {
+    var lines = paragraph.lines().map(line => Text(line))
+    places = List.filled_by(lines.size, at => Int(at)).filter(at => lines[at].contains("redraw"))
+    for at in places { lines.swap(at, sim.one_of(places)) }
+    paragraph = lines.join("\n")
+  }
+
+  (again, by_season_again) = farm.converted()
+  expect again.land == found.land and again.area_balance() == found.area_balance()
+  expect history.of_fields(again, by_season_again) == history.of_fields(found, by_season)
+}
+
+test "each step's survey differences add up to its own" (story: Story) {
+  found = story.lived().converted().0
+  for step in found.steps {
+    expect step.differences(found.land).sum(it => it.area) == step.difference
   }
 }
 
