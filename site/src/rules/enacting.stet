@@ -18,6 +18,10 @@ pub fn enact(edit land: Succession, note: Note, outlines: [Outline]) -> (List<Si
   proved require every it in outlines { is_called_for(it, land, note.day, note.change) }
   proved require every at, _ in land.plots { is_used_up(at, outlines, land, note.day, note.change) }
   proved require if note.change is :survey(_) { outlines.size == 1 }
+  proved require every line in note.change.transfers() {
+    any it in outlines { it.number == line.taker }
+  }
+
   claim if succeeds {
     is_followed(note, old land, land) and is_no_later(land, note.day)
   }
@@ -31,6 +35,7 @@ pub fn enact(edit land: Succession, note: Note, outlines: [Outline]) -> (List<Si
   number_all(edit land, outlines)
 
   prove every plot, _ in heirs { plot < first }
+  prove every at, outline in outlines { land.plots[first + at].number == outline.number }
 
   prove every at, _ in (old land).plots { meaning.fares_by(note, at, old land, land) } by {
     one_plot(at, note, old land, land, outlines, heirs)

@@ -49,6 +49,17 @@ pub spec fn piece_of(lines: [Transfer], number: Str, whole: Int, to: Text?) -> I
     .sum(it => it.area else rest_of(lines, number, whole))
 }
 
+pub proof fn has_a_line(lines: [Transfer], number: Str, whole: Int, to: Text?) {
+  claim if piece_of(lines, number, whole, to) > 0 {
+    any it in lines { it.giver == number and it.taker == to }
+  }
+
+  spec piece = lines.filter(it => it.taker == to).filter(it => it.giver == number)
+  if piece.size > 0 {
+    prove lines.has(piece[0]) and piece[0].giver == number and piece[0].taker == to
+  }
+}
+
 // All the lines that go to this number, or to outside, added up.
 pub spec fn received_by(land: Succession, day: Date, lines: [Transfer], to: Text?) -> Int {
   lines.filter(it => it.taker == to).sum(it => area_in(it, land, day, lines))
@@ -60,11 +71,11 @@ pub spec fn area_in(line: Transfer, land: Succession, day: Date, lines: [Transfe
   rest_of(lines, number, area_on(land, number, day))
 }
 
-// A field's lines account for its hectares, either with one rest or within the tolerance.
-pub spec fn is_accounted_for(lines: [Transfer], number: Str, whole: Int, tolerance: Int) -> Bool {
-  rests = lines.filter(it => it.giver == number).count(it => it.area is none)
-  rest = rest_of(lines, number, whole)
-  if rests == 0 { is_near(whole - rest, whole, tolerance) } else { rests == 1 and rest > 0 }
+// One field's lines account for its hectares, either with one rest or within the tolerance.
+pub spec fn is_accounted_for(own: [Transfer], whole: Int, tolerance: Int) -> Bool {
+  rests = own.count(it => it.area is none)
+  stated = own.sum(it => Int(it.area else 0))
+  if rests == 0 { is_near(stated, whole, tolerance) } else { rests == 1 and stated < whole }
 }
 
 pub spec fn may_give(
@@ -76,7 +87,7 @@ pub spec fn may_give(
 ) -> Bool {
   number = from else return true
   whole = area_on(land, number, day)
-  whole > 0 and is_accounted_for(lines, number, whole, tolerance)
+  whole > 0 and is_accounted_for(lines.filter(it => it.giver == from), whole, tolerance)
 }
 
 // The number is free, or is that of a field that gives.
@@ -185,6 +196,9 @@ pub spec fn is_followed(note: Note, before: Succession, after: Succession) -> Bo
   first_new = before.plots.size
   first_new <= after.plots.size
     and (note.change is not :survey(_) or after.plots.size == first_new + 1)
+    and (every line in note.change.transfers() {
+      any at in first_new..after.plots.size { after.plots[at].number == line.taker }
+    })
     and (every at, _ in before.plots { fares_by(note, at, before, after) })
     and every at in first_new..after.plots.size {
       plot = after.plots[at]
@@ -204,4 +218,54 @@ pub proof fn the_past_stays(
 ) {
   require is_followed(note, before, after) and day < note.day
   claim after.plot_on(number, day) == before.plot_on(number, day)
+}
+
+// A redrawing hands a field's ground, and so its kilograms, only to places that its own lines name.
+pub proof fn no_ground_strays(note: Note, before: Succession, after: Succession, at: Size) {
+  require note.change is :redraw(_) and is_followed(note, before, after)
+  require at < before.plots.size and before.plots[at].ending is none
+  claim every heir in after.plots[at].heirs() {
+    any line in note.change.transfers() {
+      line.giver is not none
+        and line.giver == before.plots[at].number
+        and line.taker == after.plots[heir.plot].number
+    }
+  }
+
+  prove fares_by(note, at, before, after)
+
+  number = before.plots[at].number else return
+  prove every heir in after.plots[at].heirs() {
+    any line in note.change.transfers() {
+      line.giver == number and line.taker == after.plots[heir.plot].number
+    }
+  } by {
+    has_a_line(
+      note.change.transfers(),
+      number,
+      before.plots[at].area,
+      after.plots[heir.plot].number,
+    )
+  }
+}
+
+// The order of a redrawing's lines changes no piece's area, and no field's.
+pub proof fn order_is_ignored(
+  a: [Transfer],
+  b: [Transfer],
+  land: Succession,
+  day: Date,
+  number: Str,
+  whole: Int,
+  to: Text?,
+) {
+  require is_permutation(a, b)
+  claim piece_of(a, number, whole, to) == piece_of(b, number, whole, to)
+  claim received_by(land, day, a, to) == received_by(land, day, b, to)
+
+  prove every other: Text {
+    every area: Int { rest_of(a, other, area) == rest_of(b, other, area) }
+  }
+
+  prove every it in a { area_in(it, land, day, a) == area_in(it, land, day, b) }
 }

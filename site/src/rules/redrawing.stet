@@ -77,6 +77,11 @@ pub fn outline(land: Succession, day: Date, change: Change, tolerance: Tolerance
   }
 
   claim if succeeds and change is :survey(_) { result.size == 1 }
+  claim if succeeds {
+    every line in change.transfers() {
+      any it in result { it.number == line.taker }
+    }
+  }
 
   match change {
     :survey(piece) => [
