@@ -148,7 +148,6 @@ proof fn uses_up(
   plot = land.plots.get(at) else return
   number = plot.number else return
   if not plot.goes_by(number, day) { return }
-  prove land.plot_on(number, day) == at and area_on(land, number, day) == plot.area
   prove every line in lines {
     if line.giver == number {
       any it in outlines {
@@ -163,8 +162,6 @@ proof fn uses_up(
     if piece_of(lines, number, plot.area, to) > 0 {
       any line in lines { line.giver == number and line.taker == to }
     }
-  } by {
-    meaning.has_a_line(lines, number, plot.area, to)
   }
 }
 

@@ -35,7 +35,6 @@ pub fn enact(edit land: Succession, note: Note, outlines: [Outline]) -> (List<Si
   number_all(edit land, outlines)
 
   prove every plot, _ in heirs { plot < first }
-  prove every at, outline in outlines { land.plots[first + at].number == outline.number }
 
   prove every at, _ in (old land).plots { meaning.fares_by(note, at, old land, land) } by {
     one_plot(at, note, old land, land, outlines, heirs)

@@ -53,11 +53,6 @@ pub proof fn has_a_line(lines: [Transfer], number: Str, whole: Int, to: Text?) {
   claim if piece_of(lines, number, whole, to) > 0 {
     any it in lines { it.giver == number and it.taker == to }
   }
-
-  spec piece = lines.filter(it => it.taker == to).filter(it => it.giver == number)
-  if piece.size > 0 {
-    prove lines.has(piece[0]) and piece[0].giver == number and piece[0].taker == to
-  }
 }
 
 // All the lines that go to this number, or to outside, added up.
