@@ -74,6 +74,7 @@ pub type Mistake =
 
 pub data Fault { line: Int, mistake: Mistake }
 
+// Outlines a plot for each number that receives, and one for all the ground that's retired.
 pub fn outline(
   land: Succession,
   day: Date,
@@ -320,7 +321,8 @@ spec fn is_piece(
     and source.area == piece_of(lines, number, area_on(land, number, day), to)
 }
 
-// `own` are all the lines that go to this number, or to outside.
+// `own` are all the lines that go to this number, or to outside. Only the claim needs the last
+// three.
 fn made_from(
   own: [Transfer],
   number: Text?,
