@@ -17,6 +17,9 @@ const headings: List<Text> = [
   "recorded_ha", "yield_t_per_ha",
 ]
 
+// Without this mark, Excel misreads the file's encoding.
+pub const byte_order_mark = "\u{feff}"
+
 pub fn write(
   land: Succession,
   by_season: Map<Int, Season>,
@@ -25,20 +28,9 @@ pub fn write(
   first_month: Month,
   mark: DecimalMark,
 ) -> Text {
-  // Unless they're marked as words, a spreadsheet takes field 3-07 or season 2011/12 for a date.
-  has_month_like_season = by_season.keys().any(year => 1 <= (year + 1) % 100 <= 12)
-  formats: List<csv.ColumnFormat> = [if has_month_like_season { :words } else { :general }, :words]
-
-  // A spreadsheet that has decimal commas expects semicolons between its cells.
-  var sheet = csv.Writer.for_people(if mark == :comma { ';' } else { ',' }, columns: formats)
+  var sheet = writer_for(mark, [season_format(by_season.keys()), :words])
   sheet.write_row(headings)
-  for problem in unreadable {
-    sheet.write_row(headings.map(it => if it == "field" {
-      "unreadable line {problem.line}"
-    } else {
-      ""
-    }))
-  }
+  for problem in unreadable { sheet.write_row(unreadable_row(problem, headings)) }
 
   for year in by_season.keys().sorted() {
     for row in rows_for(land, year, by_season[year], fields) {
@@ -48,8 +40,21 @@ pub fn write(
     }
   }
 
-  // Without this mark, Excel misreads the file's encoding.
-  "\u{feff}{sheet.take_text()}"
+  "{byte_order_mark}{sheet.take_text()}"
+}
+
+// A spreadsheet that has decimal commas expects semicolons between its cells.
+pub fn writer_for(mark: DecimalMark, take formats: List<csv.ColumnFormat>) -> csv.Writer {
+  csv.Writer.for_people(if mark == :comma { ';' } else { ',' }, columns: formats)
+}
+
+// Unless they're marked as words, a spreadsheet takes field 3-07 or season 2011/12 for a date.
+pub fn season_format(years: [Int]) -> csv.ColumnFormat {
+  if years.any(year => 1 <= (year + 1) % 100 <= 12) { :words } else { :general }
+}
+
+pub fn unreadable_row(problem: Problem, columns: [Text]) -> List<Text> {
+  columns.map(it => if it == "field" { "unreadable line {problem.line}" } else { "" })
 }
 
 data Row { name: Text, weight: Weight, areas: List<Text> = ["", "", ""] }

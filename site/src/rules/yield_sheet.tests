@@ -1,0 +1,46 @@
+import csv
+import ./helpers { estate_from, harvests_from }
+
+const survey = "2019-01-01 survey 1 at 10 ha"
+
+// The file's lines, without any quotes.
+fn lines_for(
+  notes: [Str],
+  cuts: [Str],
+  first_month: Month = 4,
+  mark: DecimalMark = :point,
+) -> List<Text> {
+  estate = estate_from(notes)
+  by_season = seasons.convert(estate.land, harvests_from(cuts), first_month)
+  fields = history.of_fields(estate, by_season)
+  text = write(by_season.keys().sorted(), fields, [], first_month, mark)
+  expect text.starts_with("\u{feff}")
+  if mark == :comma {
+    csv.rows(text, ';').map(cells => cells.join(";"))
+  } else {
+    csv.rows(text, ',').map(cells => cells.join(","))
+  }
+}
+
+test "retired land and held-back harvests have no row, but their seasons have columns" {
+  notes: [Str] = [survey, "2019-01-01 survey 2 at 5 ha", "2020-01-01 retire 2"]
+  expect lines_for(notes, ["2022-06-01 9 70", "2021-06-01 1 800", "2019-06-01 2 300"]) == [
+    "field,area_ha,2019/20,2021/22,2022/23,mean_t_per_ha",
+    "1,10.0000,,80.00,,80.00",
+  ]
+}
+
+test "an estate that's all retired has only headings" {
+  expect lines_for([survey, "2020-01-01 retire 1"], ["2019-06-01 1 800"])
+    == ["field,area_ha,2019/20,mean_t_per_ha"]
+}
+
+test "decimal commas go in the figures but not in a field's number, and thousands aren't grouped" {
+  expect lines_for(["2019-01-01 survey 1.5 at 1000 ha"], ["2019-06-01 1.5 1234567"], mark: :comma)
+    == ["field;area_ha;2019/20;mean_t_per_ha", "'1.5;1000,0000;1234,57;1234,57"]
+}
+
+test "seasons that are calendar years need no guard" {
+  expect lines_for(["2010-01-01 survey 1 at 10 ha"], ["2011-06-01 1 800"], first_month: 1)
+    == ["field,area_ha,2011,mean_t_per_ha", "1,10.0000,80.00,80.00"]
+}
