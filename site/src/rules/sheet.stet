@@ -133,6 +133,10 @@ fn cells_for(weight: Weight) -> List<Text> {
     decimal.text(weight.total(), 3),
     decimal.text(weight.measured, 3),
     decimal.text(weight.apportioned, 3),
-    if weight.is_estimate { "yes" } else { "no" },
+    estimate_cell(weight),
   ]
+}
+
+pub fn estimate_cell(weight: Weight) -> Text {
+  if weight.is_estimate { "yes" } else { "no" }
 }

@@ -5,7 +5,7 @@ import ./figures { DecimalMark }
 import ./history { Field }
 import ./reading { Problem }
 import ./seasons
-import ./sheet { byte_order_mark, season_format, unreadable_row, writer_for }
+import ./sheet { byte_order_mark, estimate_cell, season_format, unreadable_row, writer_for }
 
 pub fn write(
   years: [Int],
@@ -14,9 +14,9 @@ pub fn write(
   first_month: Month,
   mark: DecimalMark,
 ) -> Text {
-  var headings: List<Text> = ["field", "area_ha"]
-  for year in years { headings.push(seasons.label(year, first_month)) }
-  headings.push("mean_t_per_ha")
+  // A figure has to be a bare number, so estimates are marked in columns after the mean.
+  has_marks = fields.any(field => field.weight().is_estimate)
+  headings = headings_for(years, first_month, has_marks)
 
   // The headings have their own writer, since a column of words would put a ' on its yields too.
   var top = writer_for(mark, List.filled(headings.size, season_format(years)))
@@ -24,9 +24,25 @@ pub fn write(
 
   var body = writer_for(mark, [:words])
   for problem in unreadable { body.write_row(unreadable_row(problem, headings)) }
-  for field in fields { body.write_row(figures_of(field, years, mark)) }
+  for field in fields {
+    cells = figures_of(field, years, mark)
+    body.write_row(if has_marks { cells + marks_of(field, years) } else { cells })
+  }
 
   "{byte_order_mark}{top.take_text()}{body.take_text()}"
+}
+
+fn headings_for(years: [Int], first_month: Month, has_marks: Bool) -> List<Text> {
+  labels = years.map(year => seasons.label(year, first_month))
+  var headings: List<Text> = ["field", "area_ha"]
+  headings.extend(labels)
+  headings.push("mean_t_per_ha")
+  if has_marks {
+    for label in labels { headings.push("is_estimate_{label}") }
+    headings.push("is_estimate_mean")
+  }
+
+  headings
 }
 
 fn figures_of(field: Field, years: [Int], mark: DecimalMark) -> List<Text> {
@@ -46,3 +62,13 @@ fn figures_of(field: Field, years: [Int], mark: DecimalMark) -> List<Text> {
 }
 
 fn yield_cell(yield: F64, mark: DecimalMark) -> Text { yield.to_fixed(2).replace(".", mark.symbol) }
+
+fn marks_of(field: Field, years: [Int]) -> List<Text> {
+  var cells = List<Text>()
+  for year in years {
+    cells.push(if field.figures.get(year) is some(it) { estimate_cell(it.weight) } else { "" })
+  }
+
+  cells.push(if field.figures.is_empty() { "" } else { estimate_cell(field.weight()) })
+  cells
+}

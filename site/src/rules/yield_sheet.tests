@@ -44,3 +44,24 @@ test "seasons that are calendar years need no guard" {
   expect lines_for(["2010-01-01 survey 1 at 10 ha"], ["2011-06-01 1 800"], first_month: 1)
     == ["field,area_ha,2011,mean_t_per_ha", "1,10.0000,80.00,80.00"]
 }
+
+test "a figure that passed through a split is marked after the mean, and so is its mean" {
+  notes: [Str] = [
+    "2011-01-01 survey 1 at 10 ha",
+    "2011-01-01 survey 3 at 5 ha",
+    "2011-01-01 survey 4 at 5 ha",
+    "2012-02-01 split 1 into 1 6 ha, 2 4 ha",
+  ]
+  expect lines_for(notes, ["2011-06-01 1 800", "2012-06-01 1 360", "2012-06-01 3 250"]) == [
+    "field,area_ha,'2011/12,'2012/13,mean_t_per_ha,is_estimate_2011/12,is_estimate_2012/13,is_estimate_mean",
+    "1,6.0000,80.00,60.00,70.00,yes,no,yes",
+    "2,4.0000,80.00,,80.00,yes,,yes",
+    "3,5.0000,,50.00,50.00,,no,no",
+    "4,5.0000,,,,,,",
+  ]
+}
+
+test "a harvest of nothing that passed through a split is marked too" {
+  expect lines_for([survey, "2020-01-01 retire 4 ha from 1"], ["2019-06-01 1 0"])[1..]
+    == ["1,6.0000,0.00,0.00,yes,yes"]
+}
