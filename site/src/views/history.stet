@@ -2,6 +2,7 @@
 import icons { Icon }
 import ../rules/history { Field }
 import ../rules/sheet
+import ../rules/yield_sheet
 import ../state
 import ./field_card { FieldCard }
 import ./history_table { HistoryTable, Measure }
@@ -31,6 +32,13 @@ fn download() {
   text_files.download(text, "harvest-history.csv")
 }
 
+fn download_yields() {
+  text = yield_sheet.write(
+    state.years, state.fields, state.logbook.problems, state.first_month, state.mark,
+  )
+  text_files.download(text, "harvest-yields.csv")
+}
+
 fn span_of(years: [Int]) -> Text {
   if years.size < 2 { return "" }
   "{shown.season(years[0])} to {shown.season(years[years.size - 1])}"
@@ -48,7 +56,10 @@ view Comparison() {
             </button>
           }
         </div>
-        <button on.click={download()}><Icon name={icons.download}/>"Download CSV"</button>
+        <div class="row">
+          <button on.click={download()}><Icon name={icons.download}/>"Download CSV"</button>
+          <button on.click={download_yields()}><Icon name={icons.download}/>"Download yields"</button>
+        </div>
       </div>
     </header>
     <HistoryTable measure={@measure}/>
