@@ -12,6 +12,7 @@ import ./history
 import ./redrawing { Tolerance }
 import ./seasons { Season, Weight }
 import ./sheet
+import ./yield_sheet
 
 // `coverage` is the part of the ground that has a record. The page rounds each of the `cuts` at
 // each split and the model doesn't, so they may be `rounding` kilograms apart.
@@ -457,6 +458,11 @@ fn is_rounded(cell: Str, exact: F64, last_place: F64, mark: DecimalMark) -> Bool
   (shown - exact).abs() <= last_place / 2.0 + exact * 1e-9
 }
 
+fn Farm.label_of(self, year: Int) -> Text {
+  as_text = if @recorded.keys().any(it => 2000 <= it <= 2011) { "'" } else { "" }
+  if @first_month == 1 { "{year}" } else { "{as_text}{year}/{"{year + 1}"[2..]}" }
+}
+
 test "the sheet has the model's rows and marks, and adds up" (story: Story, mark: DecimalMark) {
   farm = story.lived()
   (found, by_season) = farm.converted()
@@ -468,8 +474,7 @@ test "the sheet has the model's rows and marks, and adds up" (story: Story, mark
 
   var next = 1
   for year in farm.recorded.keys().sorted() {
-    as_text = if farm.recorded.keys().any(it => 2000 <= it <= 2011) { "'" } else { "" }
-    label = if farm.first_month == 1 { "{year}" } else { "{as_text}{year}/{"{year + 1}"[2..]}" }
+    label = farm.label_of(year)
     var kilos = 0
     for row in farm.rows_in(year) {
       if lines.get(next) is some(cells) and cells[..2] == [label, row.name] {
@@ -486,4 +491,79 @@ test "the sheet has the model's rows and marks, and adds up" (story: Story, mark
   }
 
   expect next == lines.size
+}
+
+// Compares a yield and its mark with these heaps together, each on the hectares that it covers.
+fn compare_yield(cell: Str, estimate: Str, heaps: [Heap], area: Int, mark: DecimalMark) {
+  if heaps.is_empty() {
+    expect (cell, estimate) == ("", "")
+    return
+  }
+
+  var kilos = 0.0, rounding = 0.0, hectares = 0.0
+  for heap in heaps {
+    kilos += F64(heap.measured) + heap.apportioned
+    rounding += heap.rounding
+    hectares += F64(area) * heap.coverage / 10_000.0
+  }
+
+  (shown, exact) = (F64(units_in(cell, 2, mark)) / 100.0, kilos / 1000.0 / hectares)
+  expect (shown - exact).abs() <= 0.005 + rounding / 1000.0 / hectares + exact * 1e-9
+  expect estimate == if heaps.any(heap => heap.is_estimate) { "yes" } else { "no" }
+}
+
+test "the yields are the model's, with its means and marks" (story: Story, mark: DecimalMark) {
+  farm = story.lived()
+  (found, by_season) = farm.converted()
+  years = farm.recorded.keys().sorted()
+  text = yield_sheet.write(years, history.of_fields(found, by_season), [], farm.first_month, mark)
+  lines = csv.rows(text, if mark == :comma { ';' } else { ',' })
+  labels = years.map(year => farm.label_of(year))
+  var headings = "field area_ha {labels.join(" ")} mean_t_per_ha"
+  has_marks = farm.fields.any((_, ground) => ground.heaps.any((_, heap) => heap.is_estimate))
+  if has_marks {
+    for label in labels { headings.add(" is_estimate_{label.replace("'", "")}") }
+    headings.add(" is_estimate_mean")
+  }
+
+  expect lines[0].join(" ") == headings
+  expect lines.size == 1 + farm.fields.size
+  for at, number in farm.fields.keys().sorted() {
+    (cells, ground) = (lines[1 + at], farm.fields[number])
+    expect cells.size == lines[0].size
+    expect cells[0] == "{number}" and units_in(cells[1], 4, mark) == ground.area
+
+    // The mean comes after the seasons, and has all their heaps.
+    for i in 0..=years.size {
+      heaps = (if i < years.size { years[i..i + 1] } else { years[..] }).filter_map(
+        year => ground.heaps.get(year)
+      )
+      cell = cells[2 + i]
+      unmarked = if cell.is_empty() { "" } else { "no" }
+      estimate = if has_marks { cells[3 + years.size + i][..] } else { unmarked }
+      compare_yield(cell, estimate, heaps, ground.area, mark)
+    }
+  }
+}
+
+test "the two files have the very same yields" (story: Story, mark: DecimalMark) {
+  farm = story.lived()
+  (found, by_season) = farm.converted()
+  (years, fields) = (by_season.keys().sorted(), history.of_fields(found, by_season))
+  separator: csv.Separator = if mark == :comma { ';' } else { ',' }
+  full = csv.rows(sheet.write(found.land, by_season, fields, [], farm.first_month, mark), separator)
+  yields = csv.rows(yield_sheet.write(years, fields, [], farm.first_month, mark), separator)
+
+  // This undoes the pivot, leaving out the empty cells.
+  var unfolded = List<(Text, Text, Text)>()
+  for column in 2..2 + years.size {
+    for row in yields[1..] {
+      if not row[column].is_empty() { unfolded.push((yields[0][column], row[0], row[column])) }
+    }
+  }
+
+  expect unfolded
+    == full[1..]
+      .filter(row => row[1] != "retired land" and row[1] != "held back")
+      .map(row => (row[0], row[1], row[8]))
 }

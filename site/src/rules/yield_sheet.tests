@@ -1,5 +1,6 @@
 import csv
 import ./helpers { estate_from, harvests_from }
+import ./harvests
 
 const survey = "2019-01-01 survey 1 at 10 ha"
 
@@ -9,11 +10,12 @@ fn lines_for(
   cuts: [Str],
   first_month: Month = 4,
   mark: DecimalMark = :point,
+  unreadable: [Problem] = [],
 ) -> List<Text> {
   estate = estate_from(notes)
   by_season = seasons.convert(estate.land, harvests_from(cuts), first_month)
   fields = history.of_fields(estate, by_season)
-  text = write(by_season.keys().sorted(), fields, [], first_month, mark)
+  text = write(by_season.keys().sorted(), fields, unreadable, first_month, mark)
   expect text.starts_with("\u{feff}")
   if mark == :comma {
     csv.rows(text, ';').map(cells => cells.join(";"))
@@ -64,4 +66,13 @@ test "a figure that passed through a split is marked after the mean, and so is i
 test "a harvest of nothing that passed through a split is marked too" {
   expect lines_for([survey, "2020-01-01 retire 4 ha from 1"], ["2019-06-01 1 0"])[1..]
     == ["1,6.0000,0.00,0.00,yes,yes"]
+}
+
+test "an unreadable line's row is as wide as the headings when they have marks" {
+  lines = lines_for(
+    [survey, "2020-01-01 retire 4 ha from 1"],
+    ["2019-06-01 1 800"],
+    unreadable: harvests.read("2019-06-01 1 lots", :point).problems,
+  )
+  expect lines[1..] == ["unreadable line 1,,,,,", "1,6.0000,80.00,80.00,yes,yes"]
 }
