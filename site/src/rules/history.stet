@@ -207,3 +207,13 @@ pub fn Field.weight(self) -> Weight {
 
   seasons.weigh(@figures.values().flat_map(figure => figure.portions))
 }
+
+// One estimated share makes an estimate of its field's figure, and of its total over the seasons.
+pub proof fn keeps_estimate(field: Field, land: Succession, seasons: Map<Int, Season>, year: Int) {
+  require is_history(field, land, seasons) and seasons.has(year)
+  claim if seasons[year].portions.any(it => it.plot == field.plot and it.is_estimate) {
+    field.figures.get(year) is some(figure)
+      and figure.weight.is_estimate
+      and field.weight().is_estimate
+  }
+}

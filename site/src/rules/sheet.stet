@@ -99,6 +99,15 @@ fn rows_for(land: Succession, year: Int, season: Season, fields: [Field]) -> Lis
     }
   }
 
+  // A field's row has the very yield that yield_sheet.stet claims to write.
+  claim every field in fields {
+    if field.figures.get(year) is some(figure) {
+      any row in result {
+        row.name == field.number and row.areas.get(2) == field.yield_of(figure).to_fixed(2)
+      }
+    }
+  }
+
   var rows = List<Row>()
   for at, field in fields {
     invariant kilos_in_rows(rows) == fields[..at].sum(it => kilos_of(it, year))

@@ -1,10 +1,11 @@
 // Writes the yields as a CSV file that's laid out as History is, with a row for each field.
 import decimal
 import time { Month }
+import ./estate { Estate }
 import ./figures { DecimalMark }
 import ./history { Field }
 import ./reading { Problem }
-import ./seasons
+import ./seasons { Season }
 import ./sheet { byte_order_mark, estimate_cell, season_format, unreadable_row, writer_for }
 
 pub fn write(
@@ -14,9 +15,7 @@ pub fn write(
   first_month: Month,
   mark: DecimalMark,
 ) -> Text {
-  // A figure has to be a bare number, so estimates are marked in columns after the mean.
-  has_marks = fields.any(field => field.weight().is_estimate)
-  headings = headings_for(years, first_month, has_marks)
+  headings = headings_for(years, first_month, has_estimates(fields))
 
   // The headings have their own writer, since a column of words would put a ' on its yields too.
   var top = writer_for(mark, List.filled(headings.size, season_format(years)))
@@ -24,13 +23,13 @@ pub fn write(
 
   var body = writer_for(mark, [:words])
   for problem in unreadable { body.write_row(unreadable_row(problem, headings)) }
-  for field in fields {
-    cells = figures_of(field, years, mark)
-    body.write_row(if has_marks { cells + marks_of(field, years) } else { cells })
-  }
+  for row in rows_for(years, fields, mark) { body.write_row(row) }
 
   "{byte_order_mark}{top.take_text()}{body.take_text()}"
 }
+
+// A figure has to be a bare number, so estimates are marked in columns after the mean.
+fn has_estimates(fields: [Field]) -> Bool { fields.any(field => field.weight().is_estimate) }
 
 fn headings_for(years: [Int], first_month: Month, has_marks: Bool) -> List<Text> {
   labels = years.map(year => seasons.label(year, first_month))
@@ -43,6 +42,90 @@ fn headings_for(years: [Int], first_month: Month, has_marks: Bool) -> List<Text>
   }
 
   headings
+}
+
+// The row begins with the field's number, and has History's yields and mean. Where there's no
+// record, the cell is empty, and so is never a zero.
+spec fn has_figures(row: [Text], field: Field, years: [Int], mark: DecimalMark) -> Bool {
+  row.size >= years.size + 3
+    and row[0] == field.number
+    and (every at, year in years {
+      row[2 + at]
+        == if field.figures.get(year) is some(figure) {
+          field.yield_of(figure).to_fixed(2).replace(".", mark.symbol)
+        } else {
+          ""
+        }
+    })
+    and row[2 + years.size]
+      == if field.mean_yield() is some(mean) {
+        mean.to_fixed(2).replace(".", mark.symbol)
+      } else {
+        ""
+      }
+}
+
+// After the mean, the row says of each of its figures whether it's an estimate.
+spec fn is_marked(row: [Text], field: Field, years: [Int]) -> Bool {
+  marks = years.size + 3
+  row.size == marks + years.size + 1
+    and (every at, year in years {
+      if field.figures.get(year) is some(figure) {
+        row[marks + at] == if figure.weight.is_estimate { "yes" } else { "no" }
+      }
+    })
+    and if not field.figures.is_empty() {
+      row[marks + years.size] == if field.weight().is_estimate { "yes" } else { "no" }
+    }
+}
+
+// Neither a yield nor a mean goes unmarked if an estimated share came to rest on its field.
+pub proof fn marks_every_estimate(
+  estate: Estate,
+  by_season: Map<Int, Season>,
+  years: [Int],
+  mark: DecimalMark,
+) {
+  claim if history.of_fields(estate, by_season) returns fields {
+    if rows_for(years, fields, mark) returns rows {
+      every at, field in fields {
+        every i, year in years {
+          if by_season.get(year) is some(season)
+              and season.portions.any(it => it.plot == field.plot and it.is_estimate) {
+            rows[at].get(years.size + 3 + i) == "yes" and rows[at].last() == "yes"
+          }
+        }
+      }
+    }
+  }
+
+  if history.of_fields(estate, by_season) returns fields {
+    prove every field in fields {
+      every year, season in by_season {
+        if season.portions.any(it => it.plot == field.plot and it.is_estimate) {
+          field.figures.get(year) is some(figure)
+            and figure.weight.is_estimate
+            and field.weight().is_estimate
+        }
+      }
+    } by {
+      history.keeps_estimate(field, estate.land, by_season, year)
+    }
+  }
+}
+
+fn rows_for(years: [Int], fields: [Field], mark: DecimalMark) -> List<List<Text>> {
+  claim result.size == fields.size
+  claim every at, field in fields { has_figures(result[at], field, years, mark) }
+  claim if has_estimates(fields) {
+    every at, field in fields { is_marked(result[at], field, years) }
+  }
+
+  has_marks = has_estimates(fields)
+  fields.map(field => {
+    cells = figures_of(field, years, mark)
+    if has_marks { cells + marks_of(field, years) } else { cells }
+  })
 }
 
 fn figures_of(field: Field, years: [Int], mark: DecimalMark) -> List<Text> {

@@ -58,7 +58,9 @@ view Comparison() {
         </div>
         <div class="row">
           <button on.click={download()}><Icon name={icons.download}/>"Download CSV"</button>
-          <button on.click={download_yields()}><Icon name={icons.download}/>"Download yields"</button>
+          <button on.click={download_yields()}>
+            <Icon name={icons.download}/>"Download yields"
+          </button>
         </div>
       </div>
     </header>
