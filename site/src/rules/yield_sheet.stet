@@ -119,6 +119,8 @@ fn rows_for(years: [Int], fields: [Field], mark: DecimalMark) -> List<List<Text>
   claim every at, field in fields { has_figures(result[at], field, years, mark) }
   claim if has_estimates(fields) {
     every at, field in fields { is_marked(result[at], field, years) }
+  } else {
+    every row in result { row.size == years.size + 3 }
   }
 
   has_marks = has_estimates(fields)
