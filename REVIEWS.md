@@ -72,3 +72,72 @@ in 2019/20.
   as 80.2.
 - **Typing is slow on a very large estate.** Over 20 seasons of redrawn blocks, a key in Harvests took 0.2 s
   with 300 fields and 6,000 harvests, 2 s with 60,000 harvests, and 7 s with 1,000 fields and 80,000.
+
+## 2027-01-09, at 718219a
+
+I drove the released site in Chromium, where the review above hadn't looked. On 100 random estates, the
+totals in Areas, 400 lookups in Succession, and each field's measured and apportioned tonnes agreed with a
+model of my own. I also tried more headings and notes, a paste that has a picture with it, dead keys, a
+dropped file, three time zones, a frozen tab, the Back button, a killed browser, 25,000 bad lines, 3,000
+moves, and 1,700 random steps in two tabs. Nothing panicked, no saved record was lost, and no proved rule
+failed. I didn't try the four bugs above again, since the code hasn't changed.
+
+Unless it says otherwise, fields 1 and 2 are surveyed at 50 ha on 2019-01-01. None of the inputs below
+gave anything to mend or check.
+
+### Bugs, worst first
+
+1. **A heading that says the month comes first is accepted, and its dates are read with the day first.**
+   Add the note `2020-05-01 renumber 1 as 2, 2 as 1`, and these harvests:
+
+       Date (mm/dd/yyyy);Field;Tonnes
+       06/04/2020;1;6000
+       06/04/2020;2;3000
+
+   They were cut on 4 June, after the swap, so field 1 has 120 t/ha and field 2 has 60, as they do with
+   `2020-06-04`. Since the page only reads dates with the day first, it could instead refuse the heading, as
+   it does "data de plantio". It reads 6 April, and gives each field the other's harvest, as measured.
+   Likewise `06/03/2019` lands in 2018/19, in History and both CSVs. A row whose day is over 12 is reported,
+   but the rows beside it are still misread.
+
+2. **A row with a cell too few or too many can be read from the wrong column.** README.md says that a row is
+   refused if its count of cells shows that they may have slid along. Here the last row has no loads:
+
+       date;field;loads;tonnes;atr
+       2019-06-01;1;100;2000;140
+       2019-06-02;1;2100;140
+
+   It should be reported, as it is with spaces between the cells: "Expected 5 cells, but found 4." With
+   semicolons, tabs or commas, its ATR counts as 140 t, and field 1 has 42.8 t/ha in place of 82.0.
+   And under `date;field;driver;loads;tonnes;notes`, the seven cells of `2019-06-02;1;Ana; Rui;105;2100;`
+   count as 105 t, though the same row is reported in a sheet with commas.
+
+3. **An area that starts with its decimal comma is read ten or a hundred times too large.** With figures
+   like 1.234,5, add `2020-01-01 passar ,5 ha do 1 para 2`. It should move half a hectare, or be refused, as
+   `.5 ha` is when the mark is a point. It moves 5 ha, and leaves the fields at 45 and 55 ha.
+   `retirar ,25 ha do 1` retires 25 ha, which is half of the field, and `acrescentar ,75 ha ao 2` adds 75.
+
+4. **Quotation marks and dashes are garbled in a file from Windows.** Open a Windows-1252 file that has
+   `2019-01-01 medir talhão 1 com 50 ha # “Baixada” – lado sul…` in Field notes. The remark should be as
+   written. Its “, ”, – and … become control characters, in the box and in Areas. No figure changes.
+
+### For the owner to decide
+
+- **Extra columns are skipped without a word, even when they change what a row means.** The page never says
+  which columns it read.
+  - Under `Data;Talhão;Peso líquido;Total (t)`, it takes a running total for the weight. Harvests of 2,000 t
+    and 2,000 t on field 1, and then 3,000 t on field 2, gave 120 and 140 t/ha in place of 80 and 60.
+  - Under `data;talhão;toneladas;;data 2020;talhão 2020;toneladas 2020`, the second year is left out.
+    So is a column of `toneladas 2º corte` beside `toneladas`.
+  - Under `Data;Fazenda;Talhão;Toneladas`, two farms' field 1 are added together.
+- **One's own harvests can be carried through the invented estate.** On the example, replace only the
+  harvests, with `2019-06-01;12;5000`. "This is an example estate" goes, and the tonnes are shared between
+  the example's fields 3 and 4.
+- **A split between two cuts of one season makes up a difference.** Field 1 gives 2,000 t in June, is halved
+  in July, and 1B gives 2,000 t in August. If June's cut was 1A's half, both gave 80 t/ha. History shows
+  ≈40.0 and ≈120.0, since a harvest can't say which part of a field it came from.
+- **A season in which no field has a record has no column.** With harvests in 2019 and 2022 only, the yields
+  file has 2019/20 next to 2022/23, so a chart shows three years' decline as one year's.
+- **Ctrl+Z doesn't bring back what an opened file replaced.** The question doesn't say so, or suggest saving
+  first, as Clear's does.
+- **History's search doesn't find 012,** even if every note and harvest spells the field that way. It finds 12.
