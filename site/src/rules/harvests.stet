@@ -52,6 +52,12 @@ fn passes_for_remark(line: Str) -> Bool {
 }
 
 fn read_row(line: reading.Line, cells: [Text], heading: Heading, mark: DecimalMark) -> Harvest {
+  // No harvest comes from a row whose count of cells leaves its columns in doubt.
+  claim if succeeds and separator_in(line.text) is none { cells.size == 3 }
+  claim if succeeds and heading is :known(above, _) {
+    cells.size == above.count or (above.date < 3 and above.field < 3 and above.weight < 3)
+  }
+
   if not cells.any(cell => has_digit(cell)) {
     fail Unreadable {
       message: "If these are headings, they need just one each of “date”, “field”, and “tonnes” or “kg”.",

@@ -246,6 +246,62 @@ test "no row is read from cells that have slid along" (sheets: Sheets, mark: Dec
   _ = paste.read_back()
 }
 
+// Returns the first place at which a cell could shift one that's read. In a sheet that starts with
+// the three that are read, a slip among them can't be told from a short row, or a long one.
+fn Layout.first_place_to_slip(self) -> Size {
+  if @separator == :space or @columns[..3].has(:extra) { 0 } else { 3 }
+}
+
+test "a row that has lost or gained cells is reported, wherever that could matter" (
+  sheets: Sheets,
+  mark: DecimalMark,
+) {
+  var paste = Paste { mark }, miscounted = List<Text>()
+  for sheet in sheets {
+    layout = paste.start_sheet(sheet.separator)
+    first = layout.first_place_to_slip()
+    for weight in sheet.weights {
+      var cells = paste.draw_row(layout, weight)
+      loses = one_in(2)
+      for _ in 0..=Sim.below(2) {
+        if not loses {
+          cells.insert(first + Sim.below(cells.size - first + 1), sim.one_of(["850", "Rui"]))
+        } else if cells.size > max(first, 2) {
+          _ = cells.remove(first + Sim.below(cells.size - first))
+        }
+      }
+
+      row = sheet.separator.join(cells)
+      paste.lines.push(row)
+      if first == 0 { miscounted.push(row) }
+    }
+  }
+
+  reported = paste.read_back()
+  expect miscounted.filter(row => not reported.has(row)) == []
+}
+
+test "no row is misread once a sheet's tabs have become spaces" (
+  sheets: Sheets,
+  mark: DecimalMark,
+) {
+  var paste = Paste { mark }
+  for sheet in sheets {
+    layout = paste.start_sheet(:tab)
+    for weight in sheet.weights {
+      var cells = paste.draw_row(layout, weight)
+      for at, column in layout.columns {
+        if column == :extra and one_in(2) { cells[at] = sim.one_of(["CTC 4", "1 050", "Ana Lima"]) }
+      }
+
+      paste.lines.push(cells.join("\t"))
+    }
+  }
+
+  paste.lines = paste.lines.map(line => line.replace("\"", "").replace("\t", " "))
+  _ = paste.read_back()
+}
+
 test "no row that's typed below a pasted sheet is misread" (sheets: Sheets, mark: DecimalMark) {
   var paste = Paste { mark }
   for sheet in sheets {
