@@ -28,7 +28,9 @@ pub fn read(text: Str, mark: DecimalMark) -> Logbook {
 
       cells = cells_of(line.text)
       if read_heading(cells) is some(columns) {
-        heading = :known(columns, separator_in(line.text))
+        separator = separator_in(line.text)
+        insist_on_three_if_spaced(cells.size, separator)
+        heading = :known(columns, separator)
       } else {
         logbook.harvests.push(read_row(line, cells, heading, mark))
       }
@@ -64,11 +66,17 @@ fn read_row(line: reading.Line, cells: [Text], heading: Heading, mark: DecimalMa
     }
   }
 
+  separator = separator_in(line.text)
+  insist_on_three_if_spaced(cells.size, separator)
   (columns, sheets_separator) = match heading {
-    :known(found, separator) => (found, separator)
+    :known(found, between) => (found, between)
     :unclear(above) => fail Unreadable {
       message: "Mend the headings on line {above} first, or put “# ” before that line if it has none.",
     }
+  }
+
+  if cells.size != columns.count and not columns.come_first() {
+    fail miscounted(line, cells.size, columns)
   }
 
   // An extra cell may be the second half of a weight such as 3,850, so it isn't ignored.
@@ -85,7 +93,6 @@ fn read_row(line: reading.Line, cells: [Text], heading: Heading, mark: DecimalMa
     kilos: reading.amount(cells.get(columns.weight) else "", columns.unit, mark),
   }
 
-  separator = separator_in(line.text)
   if may_have_slid(cells.size, separator, columns) {
     fail Unreadable {
       message: "Expected {columns.count} cells, but found {cells.size}. Put tabs or semicolons between the cells.",
@@ -93,7 +100,7 @@ fn read_row(line: reading.Line, cells: [Text], heading: Heading, mark: DecimalMa
   }
 
   // A row with another separator than its heading's was typed, so it won't have quoted 3,850.
-  is_typed = separator != sheets_separator and separator is none | some(',')
+  is_typed = separator != sheets_separator and separator == ','
   if is_typed and cells.count(cell => not cell.is_empty()) > 3 {
     fail Unreadable {
       message: "A figure may be cut in two here. Put tabs or semicolons between the cells.",
@@ -101,6 +108,21 @@ fn read_row(line: reading.Line, cells: [Text], heading: Heading, mark: DecimalMa
   }
 
   harvest
+}
+
+// Between spaces, a cell of two words such as "CTC 4" can't be told from two cells.
+fn insist_on_three_if_spaced(count: Size, separator: csv.Separator?) {
+  if separator is not none or count == 3 { return }
+  fail Unreadable {
+    message: "Between spaces, a line needs just 3 cells, but this has {count}. Put tabs or semicolons between the cells.",
+  }
+}
+
+fn miscounted(line: reading.Line, count: Size, columns: Columns) -> Unreadable {
+  place = if line.whole.has('#') { " before the #" } else { "" }
+  Unreadable {
+    message: "Expected {columns.count} cells, but found {count}{place}. Keep the blank ones, and put quotation marks round any that has the separator in it.",
+  }
 }
 
 // Between spaces, a blank cell vanishes. Between commas, the second half of a weight such as 3,850

@@ -10,6 +10,10 @@ fn problems(text: Str) -> List<Text> {
   read(text, :point).problems.map(problem => "{problem.line}: {problem.message}")
 }
 
+fn too_wide(count: Int) -> Text {
+  "Between spaces, a line needs just 3 cells, but this has {count}. Put tabs or semicolons between the cells."
+}
+
 test "cells may be set apart by tabs, semicolons, commas or spaces" {
   row = each(
     "2021-08-31\t012\t3,850.5\t\t",
@@ -110,14 +114,34 @@ test "a row whose cells may have slid into the next column is reported" {
   expect problems("date,field,t,remark\n2021-08-31,12,3,850,")
     == ["2: Expected 4 cells, but found 5. Put tabs or semicolons between the cells."]
   expect problems("date field loads t atr\n2021-08-31 12   500 140")
-    == ["2: Expected 5 cells, but found 4. Put tabs or semicolons between the cells."]
-  expect problems("date field net t atr\n2021-08-31 12 500 140").size == 1
+    == ["1: {too_wide(5)}", "2: {too_wide(4)}"]
+  expect problems("date field net t atr\n2021-08-31 12 500 140").size == 2
+  expect problems("date;field;t;atr\n2021-08-31 12 140")
+    == ["2: Expected 4 cells, but found 3. Put tabs or semicolons between the cells."]
+}
+
+test "a heading that's too wide for spaces stops its rows, however they're set apart" {
+  expect problems("date field net t\n2021-08-31;12;500;140") == [
+    "1: {too_wide(4)}",
+    "2: Mend the headings on line 1 first, or put “# ” before that line if it has none.",
+  ]
+}
+
+test "a row's blank cells count, and those in its remark don't" {
+  advice = "Keep the blank ones, and put quotation marks round any that has the separator in it."
+  heading = "date;field;loads;t;atr"
+  expect weights("{heading}\n2021-08-31;12;;500; # wet; late") == [500_000]
+  expect problems("{heading}\n2021-08-31;12;9;500\n2021-08-31;12;9;500;140;")
+    == ["2: Expected 5 cells, but found 4. {advice}", "3: Expected 5 cells, but found 6. {advice}"]
+  expect problems("{heading}\n2021-08-31;12;500;140 # wet; late")
+    == ["2: Expected 5 cells, but found 4 before the #. {advice}"]
 }
 
 test "blank cells at a row's end don't matter where nothing can have slid" {
   expect weights("2021-08-31,12,3,,") == [3_000]
   expect weights("date,field,t,remark\n2021-08-31,12,3\n2021-08-31,12,4,") == [3_000, 4_000]
   expect weights("date;field;t;remark\n2021-08-31;12;3\n2021-08-31;12;4;;;") == [3_000, 4_000]
+  expect weights("t;date;field;remark\n3;2021-08-31;12\n4;2021-08-31;12;;;") == [3_000, 4_000]
 }
 
 test "a row or a heading whose first cell starts with # isn't lost as a remark" {
@@ -171,14 +195,13 @@ test "a title may say more about its own column" {
 }
 
 test "a weight that's typed below a pasted sheet doesn't spill into its spare column" {
-  row = each("2021-08-31,12,3,850", "2021-08-31 12 3 850")
-  expect problems("date;field;t;remark\n{row}")
+  expect problems("date;field;t;remark\n2021-08-31,12,3,850")
     == ["2: A figure may be cut in two here. Put tabs or semicolons between the cells."]
+  expect problems("date;field;t;remark\n2021-08-31 12 3 850") == ["2: {too_wide(4)}"]
   expect weights("date;field;t;remark\n2021-08-31,12,3850\n2021-08-31,12,7,") == [3_850_000, 7_000]
 }
 
 test "in a typed row, a cell of two words doesn't make up for a blank one" {
   sheet = "variety,date,planted,remark,t,field\n 2019-01-01 2020-01-01 wet, late 0 12"
-  expect problems(sheet)
-    == ["2: A figure may be cut in two here. Put tabs or semicolons between the cells."]
+  expect problems(sheet) == ["2: {too_wide(6)}"]
 }

@@ -13,6 +13,9 @@ pub data Columns {
   count: Size = 3,
 }
 
+// In such a sheet, a cell too few or too many among the other columns can't shift these three.
+pub fn Columns.come_first(self) -> Bool { max(@date, max(@field, @weight)) < 3 }
+
 const date_words: [Str] = ["date", "day", "data", "dia"]
 const field_words: [Str] = ["field", "talhao"]
 const tonne_words: [Str] = ["tonnes", "tons", "tonnage", "toneladas", "ton", "t"]

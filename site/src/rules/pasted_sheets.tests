@@ -128,9 +128,11 @@ fn Paste.read_back(self) -> List<Text> {
 }
 
 test "every row of a tidy sheet is read at its weight" (sheets: Sheets, mark: DecimalMark) {
-  var paste = Paste { mark }, unclear = List<Text>()
+  var paste = Paste { mark }, unclear = List<Text>(), too_wide = List<Text>()
   for sheet in sheets {
     layout = paste.start_sheet(sheet.separator)
+    is_too_wide = sheet.separator == :space and layout.columns.size > 3
+    if is_too_wide { too_wide.push(layout.titles.join(" ")) }
     for weight in sheet.weights {
       cells = paste.draw_row(layout, weight)
       row = sheet.separator.join(cells)
@@ -138,11 +140,15 @@ test "every row of a tidy sheet is read at its weight" (sheets: Sheets, mark: De
 
       // Among spaces, a comma is only known to be part of a figure after a date and a field.
       is_usual = layout.columns[2] == :weight and not layout.columns[..2].has(:extra)
-      if sheet.separator == :space and row.has(',') and not is_usual { unclear.push(row) }
+      if is_too_wide {
+        too_wide.push(row)
+      } else if sheet.separator == :space and row.has(',') and not is_usual {
+        unclear.push(row)
+      }
     }
   }
 
-  expect paste.read_back().filter(line => not unclear.has(line)) == []
+  expect paste.read_back().filter(line => not unclear.has(line)) == too_wide
 }
 
 // Titles that a person would understand, and the page may not.

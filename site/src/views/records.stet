@@ -119,7 +119,7 @@ view HarvestGuide() {
     <p>
       "Under a row of headings, such as " <code>"data;talhão;toneladas"</code>
       ", columns can be in any order and extra ones are skipped. A heading of " <code>"kg"</code>
-      " means kilograms."
+      " means kilograms. With more than three columns, put tabs or semicolons between the cells, and keep the blank ones."
     </p>
   </div>
 }
