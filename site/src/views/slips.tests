@@ -65,3 +65,24 @@ test "a sheet that starts with the date, the field and the weight may have short
   tab = open_with(surveys, [rows.join("\n")])
   expect tab.count(css(".problems")) == 0 and yields_in(tab)[0] == "1 | 50 | 82.0"
 }
+
+const may_swap = "2020-05-01 renumber 1 as 2, 2 as 1"
+
+fn dated(title: Str, day: Str) -> Text { "{title};Field;Tonnes\n{day};1;6000\n{day};2;3000" }
+
+test "a heading that has the month first is reported, and so are its rows" {
+  title = each("Date (mm/dd/yyyy)", "Data (mm/dd/aaaa)")
+  tab = open_with(surveys + [may_swap], [dated(title, "06/04/2020")])
+  expect lines_to_mend(tab) == ["Line 1", "Line 2", "Line 3"] and counts_no_harvest(tab)
+  expect tab.texts(css(".problems li"))[0]
+    == "Line 1 The page only reads dates as day, month, year (31/08/2021) or year, month, day (2021-08-31). Rewrite those under “{title}”, and then their title."
+}
+
+test "a heading that has the day or the year first is read" {
+  (title, day) = each(("Date (dd/mm/yyyy)", "04/06/2020"), ("Date (yyyy-mm-dd)", "2020-06-04"))
+  tab = open_with(surveys + [may_swap], [dated(title, day)])
+  expect tab.count(css(".problems")) == 0
+  go_to(tab, "history")
+  expect tab.texts(css(".history thead th"))[2] == "2020/21"
+  expect rows_of(tab, ".history") == ["1 | 50 | 120.0 | 120.0", "2 | 50 | 60.0 | 60.0"]
+}
