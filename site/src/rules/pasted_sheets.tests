@@ -206,6 +206,58 @@ test "no row is read from a column that only looks right" (sheets: Sheets, mark:
   _ = paste.read_back()
 }
 
+type DatePart = day | month | year
+
+// The page knows the first two of each.
+table spellings(part: DatePart) -> List<Str> {
+  :day   => ["dd", "dia", "DD", "day", "d"]
+  :month => ["mm", "MM", "month", "mês", "m"]
+  :year  => ["yyyy", "aaaa", "yy", "year", "ano"]
+}
+
+test "dates are read in the order that their title gives, or reported" (
+  sheets: Sheets,
+  mark: DecimalMark,
+) {
+  var paste = Paste { mark }, out_of_order = List<Text>(), unknown = List<Text>()
+  for sheet in sheets {
+    var order = List<DatePart>()
+    for part in DatePart.all { order.insert(Sim.below(order.size + 1), part) }
+
+    is_known = one_in(2)
+    parts = order.map(part => sim.one_of(spellings(part)[..if is_known { 2 } else { 5 }]))
+    name = sim.one_of(["Date", "DIA", "day_of_harvest", "Data/hora"])
+    var layout = draw_layout(if sheet.separator == :space { :tab } else { sheet.separator })
+    at = layout.columns.find(:date) else panic("each is there")
+    layout.titles[at] = "{name} ({parts.join(sim.one_of(["/", "-", ".", " "]))})"
+    var lines: List<Text> = [layout.separator.join(layout.titles)]
+    paste.lines.push(lines[0])
+    for weight in sheet.weights {
+      var cells = paste.draw_row(layout, weight)
+      day = paste.harvests[paste.harvests.size - 1].day
+      cells[at] = order
+        .map(part => match part {
+          :day => Int(day.day).zero_pad(2)
+          :month => Int(day.month).zero_pad(2)
+          :year => "{day.year}"
+        })
+        .join(if order[0] == :year { "-" } else { "/" })
+      lines.push(layout.separator.join(cells))
+      paste.lines.push(lines[lines.size - 1])
+    }
+
+    if order[1] != :month {
+      out_of_order.append(lines)
+    } else if not is_known {
+      unknown.append(lines)
+    }
+  }
+
+  reported = paste.read_back()
+  expect out_of_order.filter(line => not reported.has(line)) == []
+  expect reported.filter(line => not out_of_order.has(line) and not unknown.has(line)) == []
+}
+
 // What else a title may have in it.
 fn Separator.dressed(self, title: Str, place: Int) -> Text {
   gap = if self == :space { "" } else { " " }
