@@ -194,6 +194,27 @@ test "a title may say more about its own column" {
   expect weights("{heading}\n2021-08-31;12;7") == [7_000]
 }
 
+test "a title with its date in another order says which dates are read, however it's spelled" {
+  title = each(
+    "Date (yyyy-dd-mm)",
+    "Date mm/dd",
+    "Day (mm/day/yyyy)",
+    "Data (mês/dia/ano)",
+    "Date (m/d/yy)",
+    "date_MMDDYYYY",
+    "Date (dd/mm/yyyy and mm/dd/yyyy)",
+  )
+  expect problems("field;t;{title}\n12;7;06/04/2020") == [
+    "1: The page only reads dates as day, month, year (31/08/2021) or year, month, day (2021-08-31). Rewrite those under “{title}”, and then their title.",
+    "2: Mend the headings on line 1 first, or put “# ” before that line if it has none.",
+  ]
+}
+
+test "a title may give the start of an order that's read, or both of them" {
+  title = each("Dia da colheita (aaaa-mm-dd)", "Date (dd/mm)", "Date (dd/mm/yyyy and yyyy-mm-dd)")
+  expect weights("{title};field;t\n2021-08-31;12;7") == [7_000]
+}
+
 test "a weight that's typed below a pasted sheet doesn't spill into its spare column" {
   expect problems("date;field;t;remark\n2021-08-31,12,3,850")
     == ["2: A figure may be cut in two here. Put tabs or semicolons between the cells."]

@@ -48,6 +48,39 @@ fn insist_on_plain(title: Str, known: [Str], meaning: Str, plain: Str) {
   }
 }
 
+// A title may give only the start of an order, as in "dd/mm", or both orders.
+fn insist_on_known_order(title: Str) {
+  orders = order_in(title).bytes.chunks(3).list()
+  if orders.all(order => "dmy".bytes.starts_with(order) or "ymd".bytes.starts_with(order)) { return }
+  fail Unreadable {
+    message: "The page only reads dates as day, month, year (31/08/2021) or year, month, day (2021-08-31). Rewrite those under “{title}”, and then their title.",
+  }
+}
+
+// Returns "mdy" for "Date (mm/dd/yyyy)".
+fn order_in(title: Str) -> Text {
+  words = words_in(title).filter(word => not date_parts_in(word).is_empty())
+  order = words.map(word => date_parts_in(word)).join("")
+
+  // In "Day (yyyy-mm-dd)", the first word only names the column.
+  starts_with_name = words.first() is some("day" | "dia") and order[1..].has('d')
+  if starts_with_name { order[1..] } else { order }
+}
+
+// Parts may be spelled out, or run together as in "mmddaa".
+fn date_parts_in(word: Str) -> Text {
+  match word {
+    "day" | "dia" => "d"
+    "month" | "mes" => "m"
+    "year" | "ano" => "y"
+    else => {
+      letters = word.replace("a", "y")
+      if harmless_words.has(word) or not letters.bytes.all(c => c is 'd' | 'm' | 'y') { return "" }
+      Set.of(letters.bytes).keys().utf8_lossy()
+    }
+  }
+}
+
 pub fn read_heading(cells: [Text]) -> Columns? {
   if cells.any(cell => figures.read_date(cell) is not none) { return none }
 
@@ -61,6 +94,8 @@ pub fn read_heading(cells: [Text]) -> Columns? {
   weight = try only_column(unscaled, tonne_words + kilo_words)
   if Set.of([date, field, weight]).size < 3 { return none }
 
+  // This comes first, since just calling the column "date" would hide its order.
+  insist_on_known_order(cells[date])
   insist_on_plain(cells[date], date_words + date_details, "the day of the harvest", "“date”")
   insist_on_plain(
     cells[field],
