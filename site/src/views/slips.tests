@@ -86,3 +86,47 @@ test "a heading that has the day or the year first is read" {
   expect tab.texts(css(".history thead th"))[2] == "2020/21"
   expect rows_of(tab, ".history") == ["1 | 50 | 120.0 | 120.0", "2 | 50 | 60.0 | 60.0"]
 }
+
+const swap = "2020-02-01 renumber 1 as 2, 2 as 1"
+const harvests_of_both: List<Str> = ["2019-06-01;1;6000", "2019-06-01;2;3000"]
+const repeat_warning: List<Text> = ["Line 4 This repeats line 3. Both are counted."]
+
+fn warnings_in(tab: BrowserTab) -> List<Text> {
+  expect lines_to_mend(tab) == []
+  tab.texts(css(".problems.warning li"))
+}
+
+fn type_after_surveys(tab: BrowserTab, notes: [Str]) {
+  tab.type("Field notes", (surveys + notes).join("\n"))
+}
+
+test "a note that's entered twice gets a warning, and both still count" {
+  tab = open_with(surveys + [swap, swap], harvests_of_both)
+  expect warnings_in(tab) == repeat_warning
+  expect yields_in(tab) == ["1 | 50 | 120.0", "2 | 50 | 60.0"]
+  type_after_surveys(tab, [swap])
+  expect warnings_in(tab) == [] and yields_in(tab) == ["1 | 50 | 60.0", "2 | 50 | 120.0"]
+}
+
+test "a repeat may be in the other language, but not of another area or day" {
+  move = "2020-02-01 move 5 ha from 1 to 2"
+  tab = open_with(surveys + [move, "01/02/2020 passar 5 ha do 1 para 2 # cerca"], harvests_of_both)
+  expect warnings_in(tab) == repeat_warning
+  expect yields_in(tab) == ["1 | 40 | ≈120.0", "2 | 60 | ≈70.0"]
+  type_after_surveys(tab, [move, "01/02/2020 passar 6 ha do 1 para 2 # cerca"])
+  expect warnings_in(tab) == []
+  type_after_surveys(tab, [move, "02/02/2020 passar 5 ha do 1 para 2 # cerca"])
+  expect warnings_in(tab) == []
+}
+
+test "only the repeated line of a redrawing gets a warning" {
+  piece = "2020-02-01 redraw 10 ha from 1 to 7"
+  tab = open_with(surveys + [piece, piece, "2020-02-01 redraw rest from 1 to 1"], harvests_of_both)
+  expect warnings_in(tab) == repeat_warning
+  expect yields_in(tab) == ["1 | 30 | ≈120.0", "2 | 50 | 60.0", "7 | 20 | ≈120.0"]
+}
+
+test "a repeat that's refused has only its mistake" {
+  tab = open_with(surveys + List.filled(2, "2020-02-01 retire 1"[..]), [])
+  expect lines_to_mend(tab) == ["Line 4"] and tab.count(css(".problems.warning")) == 0
+}
