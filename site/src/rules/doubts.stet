@@ -67,7 +67,32 @@ pub fn absence(land: Succession, number: Str, day: Date) -> Text {
   "No field is numbered {number} on {day}{hint}"
 }
 
+spec fn is_called_a_repeat(line: Int, doubts: [Problem]) -> Bool {
+  any first: Int { doubts.has(repeat(line, first)) }
+}
+
 pub fn about_notes(estate: Estate, today: Date, mark: DecimalMark) -> List<Problem> {
+  // No note is followed a second time without a warning, and nor is a line of a redrawing.
+  claim every later, step in estate.steps {
+    every at in 0..later {
+      earlier = estate.steps[at].note
+      if earlier.day == step.note.day and earlier.change == step.note.change {
+        step.note.change is :redraw(_) or is_called_a_repeat(step.note.line, result)
+      }
+    }
+  }
+
+  claim every step in estate.steps {
+    every later, piece in step.note.change.transfers() {
+      every at in 0..later {
+        earlier = step.note.change.transfers()[at]
+        if (earlier.giver, earlier.taker, earlier.area) == (piece.giver, piece.taker, piece.area) {
+          is_called_a_repeat(piece.line, result)
+        }
+      }
+    }
+  }
+
   var doubts = mixed_yields(estate)
   for step in estate.steps {
     line = step.note.line
@@ -169,12 +194,14 @@ fn repeats(cuts: [Harvest]) -> List<Problem> {
   var doubts = List<Problem>(), first_lines = Map<(Int, Int), Int>()
   for cut in cuts {
     first = first_lines.get_or_insert((cut.day.day_number(), cut.kilos), cut.line)
-    if first != cut.line {
-      doubts.push(doubt(cut, "This repeats line {first}. Both are counted."))
-    }
+    if first != cut.line { doubts.push(repeat(cut.line, first)) }
   }
 
   doubts
+}
+
+fn repeat(line: Int, first: Int) -> Problem {
+  Problem { line, message: "This repeats line {first}. Both are counted." }
 }
 
 fn on_day_of_change(estate: Estate, plot: Size, cuts: [Harvest]) -> List<Problem> {
