@@ -1,7 +1,7 @@
 // Puts into words the notes that were refused, and the lines that deserve a second look.
 import time { Date }
 import ./block { Fault, Mistake }
-import ./estate { Estate, Refused }
+import ./estate { Estate, Refused, Step }
 import ./figures { DecimalMark, hectares, tonnes }
 import ./harvests { Harvest }
 import ./history
@@ -71,6 +71,18 @@ spec fn is_called_a_repeat(line: Int, doubts: [Problem]) -> Bool {
   any first: Int { doubts.has(repeat(line, first)) }
 }
 
+spec fn has_its_repeats_in(step: Step, doubts: [Problem]) -> Bool {
+  pieces = step.note.change.transfers()
+  every later, piece in pieces {
+    every at in 0..later {
+      earlier = pieces[at]
+      if (earlier.giver, earlier.taker, earlier.area) == (piece.giver, piece.taker, piece.area) {
+        is_called_a_repeat(piece.line, doubts)
+      }
+    }
+  }
+}
+
 pub fn about_notes(estate: Estate, today: Date, mark: DecimalMark) -> List<Problem> {
   // No note is followed a second time without a warning, and nor is a line of a redrawing.
   claim every later, step in estate.steps {
@@ -82,20 +94,15 @@ pub fn about_notes(estate: Estate, today: Date, mark: DecimalMark) -> List<Probl
     }
   }
 
-  claim every step in estate.steps {
-    every later, piece in step.note.change.transfers() {
-      every at in 0..later {
-        earlier = step.note.change.transfers()[at]
-        if (earlier.giver, earlier.taker, earlier.area) == (piece.giver, piece.taker, piece.area) {
-          is_called_a_repeat(piece.line, result)
-        }
-      }
-    }
-  }
+  claim every step in estate.steps { has_its_repeats_in(step, result) }
 
   var doubts = mixed_yields(estate)
-  for step in estate.steps {
+  doubts.append(repeated_notes(estate.steps))
+  for at, step in estate.steps {
+    invariant every done in 0..at { has_its_repeats_in(estate.steps[done], doubts) }
+
     line = step.note.line
+    doubts.append(repeated_pieces(step))
     if step.note.day > today {
       message = "This date is still to come, but the note counts as done."
       doubts.append(step.note.lines().map(it => Problem { line: it, message }))
@@ -109,6 +116,17 @@ pub fn about_notes(estate: Estate, today: Date, mark: DecimalMark) -> List<Probl
   }
 
   doubts.sorted_by(problem => problem.line)
+}
+
+fn repeated_notes(steps: [Step]) -> List<Problem> {
+  repeats(steps.map(it => (it.note.line, (it.note.day, it.note.change.with_lists_sorted()))))
+}
+
+// A date's `redraw` lines are all in one step.
+fn repeated_pieces(step: Step) -> List<Problem> {
+  claim has_its_repeats_in(step, result)
+
+  repeats(step.note.change.transfers().map(it => (it.line, (it.giver, it.taker, it.area))))
 }
 
 // Joining fields and then dividing them is how a block was redrawn before there was `redraw`. A
@@ -168,7 +186,7 @@ pub fn about_harvests(
     }
 
     for plot, cuts in cuts_by_plot(season) {
-      doubts.append(repeats(cuts))
+      doubts.append(repeats(cuts.map(cut => (cut.line, (cut.day, cut.kilos)))))
       doubts.append(on_day_of_change(estate, plot, cuts))
       doubts.append(unlikely_yield(estate.land.plots[plot].area, cuts, mark))
     }
@@ -190,11 +208,21 @@ fn cuts_by_plot(season: Season) -> Map<Size, List<Harvest>> {
   cuts
 }
 
-fn repeats(cuts: [Harvest]) -> List<Problem> {
-  var doubts = List<Problem>(), first_lines = Map<(Int, Int), Int>()
-  for cut in cuts {
-    first = first_lines.get_or_insert((cut.day.day_number(), cut.kilos), cut.line)
-    if first != cut.line { doubts.push(repeat(cut.line, first)) }
+// Takes each line's number, and what it says.
+fn repeats<Saying: Key + Copy>(lines: [(Int, Saying)]) -> List<Problem> {
+  claim every later, it in lines {
+    every at in 0..later {
+      if lines[at].1 == it.1 { is_called_a_repeat(it.0, result) }
+    }
+  }
+
+  var doubts = List<Problem>(), first_lines = Map<Saying, Int>()
+  for (line, saying) in lines {
+    if first_lines.get(saying) is some(first) {
+      doubts.push(repeat(line, first))
+    } else {
+      first_lines[saying] = line
+    }
   }
 
   doubts

@@ -51,7 +51,10 @@ fn insist_on_plain(title: Str, known: [Str], meaning: Str, plain: Str) {
 // A title may give only the start of an order, as in "dd/mm", or both orders.
 fn insist_on_known_order(title: Str) {
   orders = order_in(title).bytes.chunks(3).list()
-  if orders.all(order => "dmy".bytes.starts_with(order) or "ymd".bytes.starts_with(order)) { return }
+  if orders.all(order => "dmy".bytes.starts_with(order) or "ymd".bytes.starts_with(order)) {
+    return
+  }
+
   fail Unreadable {
     message: "The page only reads dates as day, month, year (31/08/2021) or year, month, day (2021-08-31). Rewrite those under “{title}”, and then their title.",
   }

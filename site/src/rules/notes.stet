@@ -34,6 +34,16 @@ pub fn Change.transfers(self) -> [Transfer] {
   if self is :redraw(lines) { lines } else { [] }
 }
 
+// A note says the same in whatever order it lists its fields.
+pub fn Change.with_lists_sorted(self) -> Change {
+  match self {
+    :split(number, pieces) => :split(number, pieces.sorted_by(piece => piece.number[..]))
+    :merge(numbers, merged, area) => :merge(numbers.sorted(), merged, area)
+    :renumber(renamings) => :renumber(renamings.sorted_by(renaming => renaming.from[..]))
+    else => self
+  }
+}
+
 pub data Note { line: Int, day: Date, change: Change, remark: Text = "" }
 
 pub fn Note.lines(self) -> List<Int> {
