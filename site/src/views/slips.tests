@@ -130,3 +130,20 @@ test "a repeat that's refused has only its mistake" {
   tab = open_with(surveys + List.filled(2, "2020-02-01 retire 1"[..]), [])
   expect lines_to_mend(tab) == ["Line 4"] and tab.count(css(".problems.warning")) == 0
 }
+
+test "an area that starts with a comma is refused, with either decimal mark" {
+  tab = open_with([], [])
+  tab.type("Figures look like", each("1,234.5", "1.234,5"))
+  for note in ["retirar ,25 ha do 1", "passar ,5 ha do 1 para 2", "acrescentar ,75 ha ao 2"] {
+    type_after_surveys(tab, ["2020-01-01 {note}"])
+    expect lines_to_mend(tab) == ["Line 3"]
+  }
+}
+
+test "a comma inside an area, or between the items of a list, is read" {
+  tab = open_with(surveys + ["2020-01-01 retirar 0,25 ha do 1"], harvests_of_both)
+  tab.type("Figures look like", "1.234,5")
+  expect yields_in(tab) == ["1 | 49,75 | ≈120,0", "2 | 50 | 60,0"]
+  type_after_surveys(tab, ["2020-01-01 split 1 into 3 20 ha,4 30 ha"])
+  expect yields_in(tab) == ["2 | 50 | 60,0", "3 | 20 | ≈120,0", "4 | 30 | ≈120,0"]
+}
