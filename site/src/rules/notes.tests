@@ -1,3 +1,4 @@
+import sim
 import ./helpers { date }
 
 fn change_in(text: Str, mark: DecimalMark = :point) -> Change? {
@@ -163,4 +164,36 @@ test "any note is reported if a number is missing before its area, or has come a
       expect (note, change_in(note, mark: mark) is none) == (note, true)
     }
   }
+}
+
+type Glyph = zero | five | comma | point
+type Glyphs = List<Glyph> where it.size <= 6
+
+test "any note's area is read as it would be by itself, or the note is refused" (
+  start: Glyphs,
+  mark: DecimalMark,
+) {
+  figure = start.map(glyph => ["0", "5", ",", "."][Int(glyph)]).join("") + "5"
+  alone = figures.read_amount(figure, :hectares, mark)
+  written = sim.one_of(["{figure} ha", "{figure}ha", "({figure} hectares)"])
+  for form in forms {
+    words = form.split_text(" ")
+    for at, word in words {
+      if word != "A" { continue }
+      note = written_out(words[..at] + ["*"] + words[at + 1..], "7")
+      meant = if alone is some(area) {
+        change_in(note.replace("*", hectares(area, mark)), mark: mark)
+      } else {
+        none
+      }
+
+      expect (note, change_in(note.replace("*", written), mark: mark)) == (note, meant)
+    }
+  }
+}
+
+test "a comma between the items of a list may have a space on either side, or none" {
+  note = each("split 1 into 3 20 ha|4 30 ha", "merge 1|2|3 into 4", "renumber 1 as 2|2 as 1")
+  listed = change_in(note.replace("|", each(",", ", ", " ,", " , ")), mark: each(DecimalMark.all))
+  expect listed is not none and listed == change_in(note.replace("|", " and "))
 }
