@@ -8,19 +8,23 @@ const spacing = ascii_set(" \t():;+")
 const filler: List<Text> = ["field", "fields", "talhao", "talhoes"]
 const hectares: List<Text> = ["ha", "hectare", "hectares"]
 
-pub type Words { rest: Deque<Text>, mark: DecimalMark }
+// A comma right before a word usually belongs to a list, but it may be an area's decimal mark.
+data Word { text: Text, has_comma_before: Bool = false }
+
+pub type Words { rest: Deque<Word>, mark: DecimalMark }
 
 pub fn Words.new(line: Str, mark: DecimalMark) -> Words {
-  var rest = Deque<Text>()
+  var rest = Deque<Word>()
   for piece in line.replace("\u{a0}", " ").replace("ha,", "ha ").split_in(spacing) {
     // Before a comma, E can't be "and", so it's a letter that has come away from a number.
     word = if piece.equals_no_case_ascii("e,") { piece } else { piece.trim_chars(ascii_set(",")) }
     if word.is_empty() or filler.has(text_search.fold(word)) { continue }
+    has_comma_before = piece.starts_with(",")
     if word.strip_suffix("ha") is some(figure) and figure.bytes.last() is some('0'..='9') {
-      rest.push_back(figure)
-      rest.push_back("ha")
+      rest.push_back(Word { text: figure, has_comma_before })
+      rest.push_back(Word { text: "ha" })
     } else {
-      rest.push_back(word)
+      rest.push_back(Word { text: word, has_comma_before })
     }
   }
 
@@ -30,12 +34,12 @@ pub fn Words.new(line: Str, mark: DecimalMark) -> Words {
 pub fn Words.is_done(self) -> Bool { @rest.is_empty() }
 
 // Returns an empty word at the end of the line.
-pub fn Words.next(edit self) -> Text { @rest.pop_front() else "" }
+pub fn Words.next(edit self) -> Text { @rest.pop_front()?.text else "" }
 
 // Takes the next word if it's one of these.
 pub fn Words.accept(edit self, choices: [Str]) -> ignorable Bool {
   word = @rest.get(0) else return false
-  if not choices.has(text_search.fold(word)) { return false }
+  if not choices.has(text_search.fold(word.text)) { return false }
   _ = @next()
   true
 }
@@ -45,12 +49,12 @@ pub fn Words.insist_on(edit self, choices: [Str]) {
 }
 
 pub fn Words.is_at_area(self) -> Bool {
-  @rest.get(1) is some(unit) and hectares.has(unit.lower_ascii())
+  @rest.get(1) is some(unit) and hectares.has(unit.text.lower_ascii())
 }
 
 pub fn Words.area(edit self) -> Area {
   if not @is_at_area() { fail reading.expected("an area such as 30 ha", @next()) }
-  figure = @next()
+  figure = if @rest[0].has_comma_before { ",{@next()}" } else { @next() }
   _ = @next()
   amount = reading.amount(figure, :hectares, @mark)
   Area.of(amount) else fail reading.expected("an area of more than 0 ha", figure)
@@ -66,6 +70,6 @@ pub fn Words.number(edit self) -> Text {
     fail reading.expected("a field number and then its area", word)
   }
 
-  if others is some(more) { @rest.push_front(more) }
+  if others is some(more) { @rest.push_front(Word { text: more }) }
   reading.number(first)
 }
