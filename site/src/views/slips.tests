@@ -147,3 +147,20 @@ test "a comma inside an area, or between the items of a list, is read" {
   type_after_surveys(tab, ["2020-01-01 split 1 into 3 20 ha,4 30 ha"])
   expect yields_in(tab) == ["2 | 50 | 60,0", "3 | 20 | ≈120,0", "4 | 30 | ≈120,0"]
 }
+
+test "a field's number or a weight that runs into a # is reported" {
+  (heading, row, cell) =
+    each(("data;t;talhão", "01/06/2019;4000;1#2", "1"), ("", "01/06/2019;1;40#00", "40"))
+  tab = open_with(surveys, [heading, row])
+  expect counts_no_harvest(tab)
+  expect tab.texts(css(".problems li")) == [
+    "Line 2 A # starts a remark, so it may have cut “{cell}” short. Take it out, or put a space before it if a remark follows.",
+  ]
+}
+
+test "any other # in a harvest still starts a remark" {
+  tab = open_with(surveys, ["01/06/2019;1;4000 # wet", "#2019-06-01;1;4000"])
+  expect tab.count(css(".problems")) == 0 and yields_in(tab)[0] == "1 | 50 | 80.0"
+  tab.type("Harvests", "data;talhão;t;obs\n01/06/2019;1;4000;ticket #55")
+  expect tab.count(css(".problems")) == 0 and yields_in(tab)[0] == "1 | 50 | 80.0"
+}
