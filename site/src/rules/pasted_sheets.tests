@@ -392,6 +392,31 @@ test "no row is lost to a # in one of its cells" (sheets: Sheets, mark: DecimalM
   _ = paste.read_back()
 }
 
+test "a # anywhere in a date, a field or a weight is reported, and named" (
+  separator: Separator,
+  weight: Kilos,
+  mark: DecimalMark,
+) {
+  var paste = Paste { mark }
+  layout = paste.start_sheet(separator)
+  var cells = paste.draw_row(layout, weight)
+  column = sim.one_of([Column.date, :field, :weight])
+  edit cell = cells[layout.columns.find(column) else panic("each is there")]
+  at = 1 + Sim.below(cell.size)
+  cell = "{cell[..at]}#{cell[at..]}"
+  row = separator.join(cells)
+  paste.lines.push(row)
+  expect paste.read_back().last() == row
+
+  // These have another mistake to name: too many cells for spaces, or commas that pass for cells.
+  before = row.cut('#').0
+  if separator == :space and cells.size > 3 { return }
+  if separator == :space and before.has(',') and layout.columns[2] != :weight { return }
+  if separator != :comma and before.has(',') and cells[0].has('#') { return }
+  problems = harvests.read(paste.lines.join("\n"), mark).problems
+  expect (row, problems.map(it => it.message.starts_with("A # "))) == (row, [true])
+}
+
 test "no weight is lost, however many cells beside it are errors" (
   sheets: Sheets,
   mark: DecimalMark,
