@@ -2,7 +2,7 @@
 import csv
 import time { Date }
 import unicode
-import ./cells { cells_of, has_digit, separator_in, separators }
+import ./cells { cells_of, has_digit, rough_cells, separator_in, separators }
 import ./figures { DecimalMark }
 import ./headings { Columns, might_be_heading, names_column, read_heading }
 import ./reading { Problem, Unreadable }
@@ -26,7 +26,7 @@ pub fn read(text: Str, mark: DecimalMark) -> Logbook {
     {
       if not line.has_text() { fail reading.stray_hash() }
 
-      cells = cells_of(line.text)
+      cells = cells_in(line)
       if read_heading(cells) is some(columns) {
         separator = separator_in(line.text)
         insist_on_three_if_spaced(cells.size, separator)
@@ -53,11 +53,30 @@ fn passes_for_remark(line: Str) -> Bool {
   cells.count(has_digit) >= (if is_error { 1 } else { 2 }) or cells.count(names_column) >= 2
 }
 
+// A # starts a remark even between quotation marks, and so leaves them open.
+fn cells_in(line: reading.Line) -> List<Text> {
+  cells_of(line.text) catch misquoted {
+    if not line.runs_into_hash() { fail misquoted }
+    fail cut_short(rough_cells(line.text).last() else "")
+  }
+}
+
+fn cut_short(cell: Str) -> Unreadable {
+  Unreadable {
+    message: "A # starts a remark, so it may have cut “{cell}” short. Take it out, or put a space before it if a remark follows.",
+  }
+}
+
 fn read_row(line: reading.Line, cells: [Text], heading: Heading, mark: DecimalMark) -> Harvest {
   // No harvest comes from a row whose count of cells leaves its columns in doubt.
   claim if succeeds and separator_in(line.text) is none { cells.size == 3 }
   claim if succeeds and heading is :known(above, _) {
     cells.size == above.count or (above.date < 3 and above.field < 3 and above.weight < 3)
+  }
+
+  // In a later cell, as in "ticket#55", the # can't have cut anything that's read.
+  if line.runs_into_hash() and heading is :known(sheet, _) and cells.size <= sheet.needed() {
+    if cells.last() is some(cell) and not cell.is_empty() { fail cut_short(cell) }
   }
 
   if not cells.any(cell => has_digit(cell)) {

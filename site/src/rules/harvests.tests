@@ -158,6 +158,24 @@ test "a remark, or a row that's been set aside, is skipped" {
   expect weights("{line}\n2021-08-31;12;7") == [7_000]
 }
 
+test "a # that runs into a date, a field or a weight is named, even between quotation marks" {
+  (row, cell) = each(
+    ("2021-08-3#1;12;7", "2021-08-3"),
+    ("2021-08-31 1#2 7", "1"),
+    ("2021-08-31,12,7#wet", "7"),
+    (`2021-08-31;12;"40#00"`, `"40`),
+  )
+  expect problems(row) == [
+    "1: A # starts a remark, so it may have cut “{cell}” short. Take it out, or put a space before it if a remark follows.",
+  ]
+}
+
+test "a remark may follow any space, a separator, another cell or a heading" {
+  row = each("7 #2", "7\u{a0}#2", "7;#2", "7;ticket#55")
+  expect weights("date;field;t;remark#s\n2021-08-31;12;{row}") == [7_000]
+  expect weights("date;field;t#net\n2021-08-31;12;7") == [7_000]
+}
+
 test "a heading with years, numbering or a # in its titles is still a heading" {
   heading = each(
     "Corte;Quadra;kg 2021",

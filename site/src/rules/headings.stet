@@ -13,8 +13,11 @@ pub data Columns {
   count: Size = 3,
 }
 
+// How many cells a row needs, to have its date, its field and its weight.
+pub fn Columns.needed(self) -> Int { max(@date, max(@field, @weight)) + 1 }
+
 // In such a sheet, a cell too few or too many among the other columns can't shift these three.
-pub fn Columns.come_first(self) -> Bool { max(@date, max(@field, @weight)) < 3 }
+pub fn Columns.come_first(self) -> Bool { @needed() == 3 }
 
 const date_words: [Str] = ["date", "day", "data", "dia"]
 const field_words: [Str] = ["field", "talhao"]
