@@ -14,14 +14,16 @@ pub fn cells_of(line: Str) -> List<Text> {
   rows.flat_map(row => row.map(cell => Text(unicode.trim(cell))))
 }
 
-// Returns none if the cells are set apart by spaces, when a comma can only be in the weight.
+// Returns none if the cells are set apart by spaces, when a comma can only be in a figure.
 pub fn separator_in(line: Str) -> csv.Separator? {
   if line.has('\t') { return '\t' }
   if line.has(';') { return ';' }
   (before, after) = line.cut(',')
   starts_like_row = has_date(before) or (is_figure(before) and has_date(line))
-  is_spaced = starts_like_row and before.words().list().size == 3 and not before.has('"')
-  if after is none or is_spaced { none } else { ',' }
+  rest = after else return none
+  count = before.words().list().size
+  has_whole_row = count == 3 or (count > 3 and not has_date(rest))
+  if starts_like_row and has_whole_row and not before.has('"') { none } else { ',' }
 }
 
 // Even 31/02/21 marks its line as a row.

@@ -127,6 +127,11 @@ test "a heading that's too wide for spaces stops its rows, however they're set a
   ]
 }
 
+test "a decimal comma doesn't hide that a row is too wide for spaces" {
+  expect problems("01/06/2019 12 420 138,5 CTC 4") == ["1: {too_wide(6)}"]
+  expect weights("remark,date,field,t\nburnt on 30/05/2019 at night,01/06/2019,12,7") == [7_000]
+}
+
 test "a row's blank cells count, and those in its remark don't" {
   advice = "Keep the blank ones, and put quotation marks round any that has the separator in it."
   heading = "date;field;loads;t;atr"
