@@ -1,5 +1,8 @@
 # Reviews
 
+Some points have since been mended, and README.md has today's rules for them. From the first review, those
+are bug 1, the note that's entered twice, and `2019-06-02 12 1 050`. From the second, they're bugs 1 to 3.
+
 ## 2027-01-09, at 864944c
 
 I built the site and drove it in Chromium. 400 random estates, with every kind of note, agreed with a
