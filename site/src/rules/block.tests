@@ -1,34 +1,15 @@
 import ./carrying
 import ./doubts
 import ./estate { Estate }
-import ./figures
-import ./helpers { estate_from }
+import ./helpers { carried, equal_fields, estate_from, on_one_day, redraws, today }
 
-// The notes are dated 2020-02-01, and begin on line 3.
-fn after(notes: [Str], tolerance: Tolerance = 1) -> Estate {
-  surveys = "2019-01-01 survey 1 at 50 ha\n2019-01-01 survey 2 at 50 ha"
-  estate_from([surveys, notes.map(it => "2020-02-01 {it}").join("\n")], tolerance: tolerance)
+// The notes begin on line 3, below the surveys.
+fn block_with(notes: [Text], tolerance: Tolerance = 1) -> Estate {
+  estate_from([(equal_fields + notes).join("\n")], tolerance: tolerance)
 }
 
 fn redrawn(lines: [Str], tolerance: Tolerance = 1) -> Estate {
-  after(lines.map(it => "redraw {it}").map(it => it[..]), tolerance: tolerance)
-}
-
-// The plots that haven't ended, as in "1=30 retired=20".
-fn today(estate: Estate) -> Text {
-  expect estate.refused is none
-  estate.land.plots
-    .filter(plot => plot.ending is none)
-    .map(it => "{it.number else "retired"}={figures.write_amount(it.area, :hectares, :point)}")
-    .join(" ")
-}
-
-// Where a harvest from field 1 goes, as in "≈ 3=600 4=400".
-fn carried(kilos: Int, lines: [Str]) -> Text {
-  land = redrawn(lines).land
-  outcome = carrying.carry(land, 0, kilos)
-  shares = outcome.shares.map((plot, share) => "{land.plots[plot].number else "retired"}={share}")
-  "{if outcome.is_estimate { "≈ " } else { "" }}{shares.join(" ")}"
+  block_with(redraws(lines), tolerance: tolerance)
 }
 
 fn to_mend(lines: [Str], tolerance: Tolerance = 1) -> List<Text> {
@@ -52,13 +33,13 @@ test "each field that receives has the sum of its pieces" {
 }
 
 test "a date's lines happen together, in the place of the first" {
-  estate = after([
+  estate = block_with(on_one_day([
     "renumber 2 as 5",
     "redraw 50 ha from 5 to 6 # road",
     "renumber 6 as 2",
     "redraw 20 ha from 1 to 6 # dam",
     "redraw 30 ha from 1 to 6 # road",
-  ])
+  ]))
   expect today(estate) == "2=100"
   expect estate.steps[2..].map(it => (it.note.line, it.note.remark))
     == [(3, ""), (4, "road; dam"), (5, "")]
@@ -76,10 +57,12 @@ test "each date has a redrawing of its own, wherever its lines are written" {
 }
 
 test "a field is split just if it goes to two or more places" {
-  expect carried(1_000, ["30 ha from 1 to 7", "rest from 1 to 7", "rest from 2 to 7"]) == "7=1000"
-  expect carried(1_000, ["49.5 ha from 1 to 7"]) == "7=1000"
-  expect carried(1_000, ["rest from 1 to outside"]) == "retired=1000"
-  expect carried(1_000, ["rest from 1 to 1", "5 ha from 1 to outside"]) == "≈ 1=900 retired=100"
+  expect carried(1_000, redrawn(["30 ha from 1 to 7", "rest from 1 to 7", "rest from 2 to 7"]))
+    == "7=1000"
+  expect carried(1_000, redrawn(["49.5 ha from 1 to 7"])) == "7=1000"
+  expect carried(1_000, redrawn(["rest from 1 to outside"])) == "retired=1000"
+  expect carried(1_000, redrawn(["rest from 1 to 1", "5 ha from 1 to outside"]))
+    == "≈ 1=900 retired=100"
 }
 
 test "a tie goes to the lower number, with retired land last, in either order" {
@@ -89,12 +72,12 @@ test "a tie goes to the lower number, with retired land last, in either order" {
     ("12A", "12", "≈ 12=3000001 12A=3000000"),
     ("3-7", "3-07", "≈ 3-07=3000001 3-7=3000000"),
   )
-  expect carried(6_000_001, ["25 ha from 1 to {a}", "25 ha from 1 to {b}"]) == shares
-  expect carried(6_000_001, ["25 ha from 1 to {b}", "25 ha from 1 to {a}"]) == shares
+  expect carried(6_000_001, redrawn(["25 ha from 1 to {a}", "25 ha from 1 to {b}"])) == shares
+  expect carried(6_000_001, redrawn(["25 ha from 1 to {b}", "25 ha from 1 to {a}"])) == shares
 }
 
 test "the largest remainder comes before the lower number" {
-  expect carried(1, ["24 ha from 1 to 3", "rest from 1 to outside"]) == "≈ 3=0 retired=1"
+  expect carried(1, redrawn(["24 ha from 1 to 3", "rest from 1 to outside"])) == "≈ 3=0 retired=1"
 }
 
 test "each field has to add up by itself, to the very edge of the tolerance" {
@@ -141,12 +124,11 @@ test "all the mistakes are reported together, and a line is listed once" {
 }
 
 test "a redrawing that's refused changes nothing, and those before it stay" {
-  estate = redrawn(["20 ha from 1 to 3", "rest from 1 to 4"])
-  refused = after([
-    "redraw 20 ha from 1 to 3",
-    "redraw rest from 1 to 4\n2021-01-01 redraw rest from 2 to 5\n2021-01-01 redraw 1 ha from 3 to 5",
-  ])
-  expect refused.refused?.note.line == 5 and refused.land == estate.land
+  lines = ["20 ha from 1 to 3", "rest from 1 to 4"]
+  refused = block_with(
+    redraws(lines) + ["2021-01-01 redraw rest from 2 to 5", "2021-01-01 redraw 1 ha from 3 to 5"]
+  )
+  expect refused.refused?.note.line == 5 and refused.land == redrawn(lines).land
 }
 
 // In History's order, and with few sizes, so that remainders often tie.
@@ -161,10 +143,10 @@ test "a harvest goes just to its own field's places, by largest remainders" (
   kilos: u32,
 ) {
   whole = own.sum(line => line.1)
-  land = after(
-    ["resurvey 1 at {whole} ha", "resurvey 2 at {others.sum(line => line.1)} ha"]
-      + [others.map(((to, ha)) => "redraw {ha} ha from 2 to {places[to]}").join("\n2020-02-01 ")]
-      + [own.map(((to, ha)) => "redraw {ha} ha from 1 to {places[to]}").join("\n2020-02-01 ")]
+  land = block_with(
+    on_one_day(["resurvey 1 at {whole} ha", "resurvey 2 at {others.sum(line => line.1)} ha"])
+      + others.map(((to, ha)) => "2020-02-01 redraw {ha} ha from 2 to {places[to]}")
+      + own.map(((to, ha)) => "2020-02-01 redraw {ha} ha from 1 to {places[to]}")
   ).land
 
   var due = Map<Int, Int>()

@@ -1,21 +1,4 @@
-import ./figures
-import ./helpers { date, estate_from }
-
-const surveys = "2015-01-01 survey 1 at 100 ha\n2015-01-01 survey 2 at 50 ha"
-
-fn after(notes: Str, tolerance: Tolerance = 1) -> Estate {
-  estate_from([surveys, notes], tolerance: tolerance)
-}
-
-// The plots that haven't ended, as in "1=100 retired=50".
-fn today(estate: Estate) -> Text {
-  estate.land.plots
-    .filter(plot => plot.ending is none)
-    .map(
-      plot => "{plot.number else "retired"}={figures.write_amount(plot.area, :hectares, :point)}"
-    )
-    .join(" ")
-}
+import ./helpers { after, date, today }
 
 fn refusal(notes: Str, tolerance: Tolerance = 1) -> Refusal? {
   after(notes, tolerance: tolerance).refused?.reason
@@ -65,7 +48,7 @@ test "areas may differ by the tolerance, and by no more" {
 
 test "a refused note changes nothing, and no later note is followed" {
   estate = after("2020-01-01 split 1 into 3 60 ha, 2 40 ha\n2021-01-01 retire 2")
-  expect today(estate) == "1=100 2=50"
+  expect estate.land == after("").land and today(after("")) == "1=100 2=50"
   expect estate.refused?.note.line == 3
   expect estate.steps.size == 2
 }
