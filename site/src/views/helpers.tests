@@ -1,5 +1,6 @@
 import json
 import test_tabs { BrowserTab, css, open_tab }
+import ../rules/helpers as rule_helpers { equal_fields }
 import ../state { Records }
 
 pub fn go_to(tab: BrowserTab, stage: Str) { tab.click(css("[data-stage={stage}]")) }
@@ -22,6 +23,14 @@ pub fn open_with(notes: [Str], harvests: [Str], stage: Str = "records") -> Brows
   tab.reload()
   go_to(tab, stage)
   tab
+}
+
+// That's 120 t/ha on field 1, and 60 t/ha on field 2.
+pub const harvests_of_both: List<Text> = ["2019-06-01;1;6000", "2019-06-01;2;3000"]
+
+// Fields 1 and 2 are surveyed at 50 ha, and the notes begin on line 3.
+pub fn open_two_fields(notes: [Text] = [], harvests: [Text] = harvests_of_both) -> BrowserTab {
+  open_with([(equal_fields + notes).join("\n")], [harvests.join("\n")])
 }
 
 // A small estate whose figures can be worked out by hand. The first field 12 ends up as 30 ha of
@@ -55,4 +64,14 @@ pub fn rows_of(tab: BrowserTab, table: Str) -> List<Text> {
   width = tab.count(css("{table} thead th"))
   cells = tab.texts(css("{table} tbody tr:not([aria-hidden]) > :is(td, th)"))
   cells.chunks(width).list().map(row => row.join(" | "))
+}
+
+pub fn history_in(tab: BrowserTab) -> List<Text> {
+  go_to(tab, "history")
+  rows_of(tab, ".history")
+}
+
+pub fn problems_in(tab: BrowserTab) -> List<Text> {
+  go_to(tab, "records")
+  tab.texts(css(".problems li"))
 }

@@ -1,31 +1,12 @@
 // The agronomist's own cases of redrawing a block, read back from each stage.
 import csv
 import test_tabs { BrowserTab, css, wait }
-import ./helpers { go_to, open_with, rows_of, status_of }
+import ../rules/helpers as rule_helpers { on_one_day, redraws }
+import ./helpers {
+  go_to, harvests_of_both, history_in, open_two_fields, open_with, problems_in, rows_of, status_of,
+}
 
 with test_tabs
-
-const surveys: List<Text> = ["2019-01-01 survey 1 at 50 ha", "2019-01-01 survey 2 at 50 ha"]
-const cuts: List<Text> = ["2019-06-01;1;6000", "2019-06-01;2;3000"]
-
-fn dated(notes: [Str]) -> List<Text> { notes.map(note => "2020-02-01 {note}") }
-
-fn redraws(lines: [Str]) -> List<Text> { lines.map(line => "2020-02-01 redraw {line}") }
-
-// The notes begin on line 3, below the surveys.
-fn open_block(notes: [Text], harvests: [Text] = cuts) -> BrowserTab {
-  open_with([(surveys + notes).join("\n")], [harvests.join("\n")])
-}
-
-fn problems_in(tab: BrowserTab) -> List<Text> {
-  go_to(tab, "records")
-  tab.texts(css(".problems li"))
-}
-
-fn yields_in(tab: BrowserTab) -> List<Text> {
-  go_to(tab, "history")
-  rows_of(tab, ".history")
-}
 
 // Each row of the CSV: its field, total, measured and apportioned tonnes, and if it's an estimate.
 fn tonnes_in(tab: BrowserTab) -> List<Text> {
@@ -40,19 +21,22 @@ const exchange: [Str] = [
 ]
 
 test "two fields exchange ground, in any order and either language" {
-  tab = open_block(each(redraws(exchange), redraws(exchange.reversed()), [
+  tab = open_two_fields(notes: each(redraws(exchange), redraws(exchange.reversed()), [
     "01/02/2020 redesenhar resto do 1 para 1",
     "01/02/2020 redesenhar 20 ha do 2 para 1",
     "2020-02-01 redraw rest from 2 to 2",
     "01/02/2020 redesenhar 20 ha do 1 para 2",
   ]))
   expect problems_in(tab) == [] and status_of(tab, "records") == "6 notes, 2 harvests"
-  expect yields_in(tab) == ["1 | 50 | ≈96.0 | ≈96.0", "2 | 50 | ≈84.0 | ≈84.0"]
+  expect history_in(tab) == ["1 | 50 | ≈96.0 | ≈96.0", "2 | 50 | ≈84.0 | ≈84.0"]
   expect tonnes_in(tab) == ["1 4800.000 0.000 4800.000 yes", "2 4200.000 0.000 4200.000 yes"]
 }
 
 test "a harvest on the day of a redrawing counts for the new field, and is questioned" {
-  tab = open_block(redraws(exchange), harvests: cuts + ["2020-01-31;1;500", "2020-02-01;1;500"])
+  tab = open_two_fields(
+    notes: redraws(exchange),
+    harvests: harvests_of_both + ["2020-01-31;1;500", "2020-02-01;1;500"],
+  )
   expect problems_in(tab)
     == ["Line 4 Field 1 was redrawn that same day. This counts for the new one."]
   expect tonnes_in(tab) == ["1 5600.000 500.000 5100.000 yes", "2 4400.000 0.000 4400.000 yes"]
@@ -68,16 +52,16 @@ fn open_replanting(later_harvests: [Text] = []) -> BrowserTab {
     "10 ha from 2 to outside",
     "10 ha from outside to 8",
   ])
-  open_block(
-    lines + ["2019-01-01 survey 3 at 20 ha"],
-    harvests: cuts + ["2019-06-01;3;1000"] + later_harvests,
+  open_two_fields(
+    notes: lines + ["2019-01-01 survey 3 at 20 ha"],
+    harvests: harvests_of_both + ["2019-06-01;3;1000"] + later_harvests,
   )
 }
 
 test "fields that go whole stay measured, and new ground lowers no yield" {
   tab = open_replanting()
   expect problems_in(tab) == []
-  expect yields_in(tab) == ["7 | 70 | 100.0 | 100.0", "8 | 50 | ≈60.0* | ≈60.0"]
+  expect history_in(tab) == ["7 | 70 | 100.0 | 100.0", "8 | 50 | ≈60.0* | ≈60.0"]
   expect tonnes_in(tab) == [
     "7 7000.000 7000.000 0.000 no",
     "8 2400.000 0.000 2400.000 yes",
@@ -94,13 +78,15 @@ test "a later harvest under a number that a redrawing gave up is held back" {
 const resurveyed: [Str] = ["25 ha from 1 to 3", "25.5 ha from 1 to 4", "49.5 ha from 2 to 4"]
 
 test "pieces that are a little off their field still share all of its harvest" {
-  tab = open_block(redraws(resurveyed))
-  expect yields_in(tab) == ["3 | 25 | ≈118.8 | ≈118.8", "4 | 75 | ≈80.4 | ≈80.4"]
+  tab = open_two_fields(notes: redraws(resurveyed))
+  expect history_in(tab) == ["3 | 25 | ≈118.8 | ≈118.8", "4 | 75 | ≈80.4 | ≈80.4"]
   expect tonnes_in(tab) == ["3 2970.297 0.000 2970.297 yes", "4 6029.703 3000.000 3029.703 yes"]
 }
 
 test "every field that doesn't add up is to be mended, even if the block does" {
-  tab = open_block(redraws(["25 ha from 1 to 3", "26 ha from 1 to 4", "49 ha from 2 to 4"]))
+  tab = open_two_fields(notes: redraws([
+    "25 ha from 1 to 3", "26 ha from 1 to 4", "49 ha from 2 to 4",
+  ]))
   expect problems_in(tab) == [
     "Line 3 Field 1's lines account for 51 ha, but 50 ha are on record.",
     "Line 5 Field 2's lines account for 49 ha, but 50 ha are on record.",
@@ -117,15 +103,15 @@ test "no harvest is carried while a redrawing has a line to mend" {
     ("5 ha from outside to outside", 3),
     ("rest from outside to 3", 3),
   )
-  tab = open_block(redraws(lines.split_text(",")))
+  tab = open_two_fields(notes: redraws(lines.split_text(",")))
   expect tab.texts(css(".problems.danger button")) == ["Line {line}"]
   go_to(tab, "history")
   expect tab.count(css(".history")) == 0 and tab.has_text(css(".alert"), "No harvest is carried")
 }
 
 test "a field that only gains gives itself its rest, and stays measured" {
-  tab = open_block(redraws(["rest from 1 to 2", "rest from 2 to 2"]))
-  expect yields_in(tab) == ["2 | 100 | 90.0 | 90.0"]
+  tab = open_two_fields(notes: redraws(["rest from 1 to 2", "rest from 2 to 2"]))
+  expect history_in(tab) == ["2 | 100 | 90.0 | 90.0"]
   expect tonnes_in(tab) == ["2 9000.000 9000.000 0.000 no"]
 }
 
@@ -135,18 +121,18 @@ test "an odd kilogram goes to the lower number, and not to retired land" {
     ("outside", ["10 3000.001 0.000 3000.001 yes", "retired land 3000.000 0.000 3000.000 yes"]),
   )
   lines = redraws(["25 ha from 1 to 10", "25 ha from 1 to {other}"])
-  tab = open_block(each(lines, lines.reversed()), harvests: ["2019-06-01;1;6000.001"])
+  tab = open_two_fields(notes: each(lines, lines.reversed()), harvests: ["2019-06-01;1;6000.001"])
   expect tonnes_in(tab) == rows.map(row => Text(row))
 }
 
 test "a redrawing takes the place of its first line among the day's notes" {
-  tab = open_block(dated([
+  tab = open_two_fields(notes: on_one_day([
     "renumber 2 as 5",
     "redraw 50 ha from 5 to 6",
     "renumber 6 as 2",
     "redraw 50 ha from 1 to 6",
   ]))
-  expect yields_in(tab) == ["2 | 100 | 90.0 | 90.0"]
+  expect history_in(tab) == ["2 | 100 | 90.0 | 90.0"]
   expect tonnes_in(tab) == ["2 9000.000 9000.000 0.000 no"]
 }
 
@@ -161,7 +147,7 @@ test "a redrawing is one entry in the account of hectares" {
 }
 
 test "each field's survey difference is shown, even if they cancel out" {
-  tab = open_block(each(redraws(resurveyed), redraws(resurveyed.reversed())))
+  tab = open_two_fields(notes: each(redraws(resurveyed), redraws(resurveyed.reversed())))
   go_to(tab, "areas")
   expect rows_of(tab, ".areas")[2..] == [
     "2020-02-01 | 1 and 2 redrawn into 3 and 4 | 100 |  |  | Field 1: +0.5 (1.0%) Field 2: −0.5 (1.0%) | 100",
@@ -174,20 +160,23 @@ fn mixes(line: Int, field: Int) -> Text {
 }
 
 test "an exchange by two moves keeps its figures, and the second is questioned" {
-  tab = open_block(dated(["move 20 ha from 1 to 2", "move 20 ha from 2 to 1"]))
+  tab = open_two_fields(notes: on_one_day(["move 20 ha from 1 to 2", "move 20 ha from 2 to 1"]))
   expect problems_in(tab) == [mixes(4, 2)]
-  expect yields_in(tab) == ["1 | 50 | ≈102.9 | ≈102.9", "2 | 50 | ≈77.1 | ≈77.1"]
+  expect history_in(tab) == ["1 | 50 | ≈102.9 | ≈102.9", "2 | 50 | ≈77.1 | ≈77.1"]
 }
 
 test "a merged field is still shared evenly, and its split is only questioned that same day" {
   day = each("2020-02-01", "2020-02-02")
-  tab = open_block(["2020-02-01 merge 1, 2 into 1", "{day} split 1 into 1 50 ha, 2 50 ha"])
+  tab = open_two_fields(notes: [
+    "2020-02-01 merge 1, 2 into 1",
+    "{day} split 1 into 1 50 ha, 2 50 ha",
+  ])
   expect problems_in(tab) == if day == "2020-02-01" { [mixes(4, 1)] } else { [] }
-  expect yields_in(tab) == ["1 | 50 | ≈90.0 | ≈90.0", "2 | 50 | ≈90.0 | ≈90.0"]
+  expect history_in(tab) == ["1 | 50 | ≈90.0 | ≈90.0", "2 | 50 | ≈90.0 | ≈90.0"]
 }
 
 test "the lookup says where an old field's ground is today" {
-  tab = open_block(redraws(exchange))
+  tab = open_two_fields(notes: redraws(exchange))
   go_to(tab, "succession")
   tab.type("Field", "1")
   tab.type("On", "2019-06-01")
