@@ -1,5 +1,5 @@
 import test_tabs { BrowserTab, css, open_tab }
-import ./views/helpers { go_to, open_records, open_with, rows_of, status_of }
+import ./views/helpers { Download, download_by, go_to, open_records, open_with, rows_of, status_of }
 
 with test_tabs
 
@@ -50,9 +50,8 @@ test "a file replaces a box only if it's text, and after a question" {
   expect tab.value("Field notes") == survey
   tab.type(css(".editor:first-child input[type=file]"), "notes.txt")
   tab.click("Replace")
-  tab.click("Save Field notes")
-  expect tab.downloads().map(file => (file.name, file.body.utf8_lossy()))
-    == [("notes.txt", "2019-01-01 survey 2 at 5 ha")]
+  expect download_by(tab, "Save Field notes")
+    == Download { name: "notes.txt", text: "2019-01-01 survey 2 at 5 ha" }
 }
 
 test "the figures follow the records even when the browser can't save them" {

@@ -1,6 +1,6 @@
 import random
 import test_tabs { BrowserTab, TabStorageArea, css, open_tab }
-import ./helpers { go_to }
+import ./helpers { download_by, go_to }
 import ./stages { Stage }
 
 with test_tabs
@@ -18,9 +18,10 @@ fn open_damaged(text: Str, area: TabStorageArea = :unsent) -> BrowserTab {
 
 // Downloads each text that the page offers.
 fn offered_by(tab: BrowserTab) -> List<Text> {
-  before = tab.downloads().size
-  for at in 0..tab.count(css(".damaged")) { tab.click(button_in(at, "Download the damaged text")) }
-  tab.downloads()[before..].map(file => file.body.utf8() else panic("it was saved as text"))
+  List.filled_by(
+    tab.count(css(".damaged")),
+    at => download_by(tab, button_in(at, "Download the damaged text")).text,
+  )
 }
 
 fn button_in(notice_at: Int, label: Str) -> Text {

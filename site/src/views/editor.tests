@@ -1,5 +1,5 @@
 import test_tabs { BrowserTab, css }
-import ./helpers { go_to, open_with, rows_of, status_of }
+import ./helpers { download_by, go_to, open_with, rows_of, status_of }
 
 with test_tabs
 
@@ -34,8 +34,7 @@ test "a file with no headings is in tonnes, whatever is opened with it" {
   expect figures_in(tab) == expected and status_of(tab, "records") == "1 note, 2 harvests"
 
   go_to(tab, "records")
-  tab.click("Save Harvests")
-  tab.add_file("saved.txt", "text/plain", tab.downloads()[0].body)
+  tab.add_file("saved.txt", "text/plain", download_by(tab, "Save Harvests").text.bytes)
   tab.type("Harvests", "# nothing")
   tab.drop_files("Harvests", ["saved.txt"])
   tab.click("Replace")

@@ -1,3 +1,4 @@
+import csv
 import json
 import test_tabs { BrowserTab, css, open_tab }
 import ../rules/helpers as rule_helpers { equal_fields }
@@ -74,4 +75,22 @@ pub fn history_in(tab: BrowserTab) -> List<Text> {
 pub fn problems_in(tab: BrowserTab) -> List<Text> {
   go_to(tab, "records")
   tab.texts(css(".problems li"))
+}
+
+pub data Download { name: Text, text: Text }
+
+// Presses a button, and returns the one file that it saves.
+pub fn download_by(tab: BrowserTab, button: Str) -> Download {
+  earlier = tab.downloads().size
+  tab.click(button)
+  [file] = tab.downloads()[earlier..] else panic("a press saves one file")
+  Download { name: file.name, text: file.body.utf8() else panic("it was saved as text") }
+}
+
+pub fn Download.rows(self, separator: csv.Separator = ',') -> List<List<Text>> {
+  csv.rows(@text, separator)
+}
+
+pub fn Download.unquoted_lines(self, separator: csv.Separator = ',') -> List<Text> {
+  @rows(separator: separator).map(cells => cells.join("{Char(separator)}"))
 }

@@ -1,6 +1,5 @@
-import csv
 import test_tabs { css, wait }
-import ./helpers { go_to, open_small_estate, open_with, rows_of, status_of }
+import ./helpers { download_by, go_to, open_small_estate, open_with, rows_of, status_of }
 
 with test_tabs
 
@@ -88,10 +87,9 @@ test "a large estate's fields can be searched" {
 
 test "the history can be downloaded" {
   tab = open_small_estate("history")
-  tab.click("Download CSV")
-  [file] = tab.downloads() else panic("there's one download")
+  file = download_by(tab, "Download CSV")
   expect file.name == "harvest-history.csv"
-  expect file.body.utf8_lossy().lines()[1..5] == [
+  expect file.text.lines()[1..5] == [
     "2019/20,5,2400.000,0.000,2400.000,yes,30.0000,30.0000,80.00",
     "2019/20,7,8400.000,3600.000,4800.000,yes,100.0000,100.0000,84.00",
     "2019/20,12,3500.000,3500.000,0.000,no,50.0000,50.0000,70.00",
@@ -112,8 +110,7 @@ test "the download says which lines its figures leave out" {
     ["2019-06-01 1 800", "2019-07-01 1 5O0", "31/06/2019 1 70"],
     stage: "history",
   )
-  tab.click("Download CSV")
-  expect tab.downloads()[0].body.utf8_lossy().lines()[1..] == [
+  expect download_by(tab, "Download CSV").text.lines()[1..] == [
     ",unreadable line 2,,,,,,,",
     ",unreadable line 3,,,,,,,",
     "2019/20,1,800.000,800.000,0.000,no,10.0000,10.0000,80.00",
@@ -125,10 +122,9 @@ test "whichever lines are spoilt, each is either in the download's figures or na
   good: List<Text> = ["date;field;t", "2019-06-01;1;1", "2019-06-01;9;2", "2020-06-01;1;4"]
   lines = List.filled_by(4, at => if (spoilt >> at) % 2 == 1 { "{good[at]}x" } else { good[at] })
   tab = open_with([survey], [lines.join("\n"), good[0], "2021-06-01;1;8"], stage: "history")
-  tab.click("Download CSV")
 
   var tonnes = 0.0
-  for row in csv.rows(tab.downloads()[0].body.utf8_lossy(), ',')[1..] {
+  for row in download_by(tab, "Download CSV").rows()[1..] {
     tonnes += if row[1].strip_prefix("unreadable line ")?.to_int() is some(line) {
       [0.0, 1.0, 2.0, 4.0][line - 1]
     } else {

@@ -1,9 +1,9 @@
 // The agronomist's own cases of redrawing a block, read back from each stage.
-import csv
 import test_tabs { BrowserTab, css, wait }
 import ../rules/helpers as rule_helpers { on_one_day, redraws }
 import ./helpers {
-  go_to, harvests_of_both, history_in, open_two_fields, open_with, problems_in, rows_of, status_of,
+  download_by, go_to, harvests_of_both, history_in, open_two_fields, open_with, problems_in,
+  rows_of, status_of,
 }
 
 with test_tabs
@@ -11,9 +11,7 @@ with test_tabs
 // Each row of the CSV: its field, total, measured and apportioned tonnes, and if it's an estimate.
 fn tonnes_in(tab: BrowserTab) -> List<Text> {
   go_to(tab, "history")
-  tab.click("Download CSV")
-  file = tab.downloads().last() else panic("there's a download")
-  csv.rows(file.body.utf8_lossy(), ',')[1..].map(cells => cells[1..6].join(" "))
+  download_by(tab, "Download CSV").rows()[1..].map(cells => cells[1..6].join(" "))
 }
 
 const exchange: [Str] = [

@@ -1,7 +1,7 @@
 // Downloads the yields, and reads the file back.
 import csv
 import test_tabs { BrowserTab, css, wait }
-import ./helpers { go_to, open_small_estate, open_with, rows_of }
+import ./helpers { download_by, go_to, open_small_estate, open_with, rows_of }
 
 with test_tabs
 
@@ -25,13 +25,10 @@ const plain_file: List<Text> = [
   "10,20.0000,,61.70,61.70",
 ]
 
-// The file's lines, without any quotes.
 fn download_yields(tab: BrowserTab, separator: csv.Separator = ',') -> List<Text> {
-  earlier = tab.downloads().size
-  tab.click("Download yields")
-  file = tab.downloads()[earlier]
+  file = download_by(tab, "Download yields")
   expect file.name == "harvest-yields.csv"
-  csv.rows(file.body.utf8_lossy(), separator).map(cells => cells.join("{Char(separator)}"))
+  file.unquoted_lines(separator: separator)
 }
 
 test "each field has a row of yields, even when History shows tonnes" {
@@ -114,9 +111,7 @@ test "the file marks just the figures that History does" {
   ]
 
   // Field 7's 91.005 t/ha is a tie, which both files have to round the same way.
-  tab.click("Download CSV")
-  expect tab.downloads()[1].body
-    .utf8_lossy()
+  expect download_by(tab, "Download CSV").text
     .lines()
     .has("2021/22,7,9100.500,9100.500,0.000,no,100.0000,100.0000,91.00")
 }
