@@ -1,5 +1,5 @@
 import test_tabs { BrowserTab, css, open_tab }
-import ./views/helpers { Download, download_by, go_to, open_records, open_with, rows_of, status_of }
+import ./views/helpers { go_to, open_records, open_with, rows_of, status_of }
 
 with test_tabs
 
@@ -28,30 +28,6 @@ test "one's own records are only discarded after a question" {
   tab.click("Discard")
   expect tab.value("Field notes").starts_with("# Fazenda")
   expect status_of(tab, "history") == "9 fields today"
-}
-
-test "files are opened one below another, in UTF-8 or Latin-1" {
-  tab = open_with([survey], [])
-  tab.add_file("2019.csv", "text/csv", concat(["data;talh", [0xe3], "o;kg\r\n01/06/2019;1;800000"]))
-  tab.add_file("2020.csv", "text/csv", "\u{feff}talhão;data;t\n1;01/06/2020;700".bytes)
-  tab.drop_files("Harvests", ["2019.csv", "2020.csv"])
-  go_to(tab, "history")
-  expect rows_of(tab, ".history") == ["1 | 10 | 80.0 | 70.0 | 75.0"]
-}
-
-test "a file replaces a box only if it's text, and after a question" {
-  tab = open_with([survey], [])
-  tab.add_file("book.xlsx", "application/zip", [0x50, 0x4b, 0, 0])
-  tab.add_file("notes.txt", "text/plain", "2019-01-01 survey 2 at 5 ha".bytes)
-  tab.drop_files("Field notes", ["book.xlsx"])
-  expect tab.is_visible("book.xlsx isn't plain text. Save it as CSV first.")
-  tab.drop_files("Field notes", ["notes.txt"])
-  tab.click("Cancel")
-  expect tab.value("Field notes") == survey
-  tab.type(css(".editor:first-child input[type=file]"), "notes.txt")
-  tab.click("Replace")
-  expect download_by(tab, "Save Field notes")
-    == Download { name: "notes.txt", text: "2019-01-01 survey 2 at 5 ha" }
 }
 
 test "the figures follow the records even when the browser can't save them" {
@@ -129,14 +105,6 @@ test "the history follows the estate's decimal mark" {
   go_to(tab, "history")
   expect rows_of(tab, ".history") == ["1 | 12,5 | 81,6 | 81,6"]
   expect tab.texts(css(".totals dd")) == ["1.020 t 100%", "0 t 0%"]
-}
-
-test "a file that's too large to keep is refused" {
-  set_time_limit(120s)
-  tab = open_with([survey], [])
-  tab.add_file("all.csv", "text/csv", "#".repeat(2_000_001).bytes)
-  tab.drop_files("Harvests", ["all.csv"])
-  expect tab.is_visible("That's more than 2 MB.") and tab.value("Harvests") == ""
 }
 
 test "saved records mean the same after a look at the example" {

@@ -1,5 +1,6 @@
+// Opens files in the two boxes, and saves them.
 import test_tabs { BrowserTab, css }
-import ./helpers { download_by, go_to, open_with, rows_of, status_of }
+import ./helpers { Download, download_by, go_to, open_with, rows_of, status_of }
 
 with test_tabs
 
@@ -23,6 +24,38 @@ fn open_files(names: [Str]) -> BrowserTab {
 fn figures_in(tab: BrowserTab) -> (Text, Text) {
   go_to(tab, "history")
   (tab.texts(css(".totals dd"))[0], rows_of(tab, ".history")[0])
+}
+
+test "files are opened one below another, in UTF-8 or Latin-1" {
+  tab = open_with(["2019-01-01 survey 1 at 10 ha"], [])
+  tab.add_file("2019.csv", "text/csv", concat(["data;talh", [0xe3], "o;kg\r\n01/06/2019;1;800000"]))
+  tab.add_file("2020.csv", "text/csv", "\u{feff}talhão;data;t\n1;01/06/2020;700".bytes)
+  tab.drop_files("Harvests", ["2019.csv", "2020.csv"])
+  go_to(tab, "history")
+  expect rows_of(tab, ".history") == ["1 | 10 | 80.0 | 70.0 | 75.0"]
+}
+
+test "a file replaces a box only if it's text, and after a question" {
+  tab = open_with([survey], [])
+  tab.add_file("book.xlsx", "application/zip", [0x50, 0x4b, 0, 0])
+  tab.add_file("notes.txt", "text/plain", "2019-01-01 survey 2 at 5 ha".bytes)
+  tab.drop_files("Field notes", ["book.xlsx"])
+  expect tab.is_visible("book.xlsx isn't plain text. Save it as CSV first.")
+  tab.drop_files("Field notes", ["notes.txt"])
+  tab.click("Cancel")
+  expect tab.value("Field notes") == survey
+  tab.type(css(".editor:first-child input[type=file]"), "notes.txt")
+  tab.click("Replace")
+  expect download_by(tab, "Save Field notes")
+    == Download { name: "notes.txt", text: "2019-01-01 survey 2 at 5 ha" }
+}
+
+test "a file that's too large to keep is refused" {
+  set_time_limit(120s)
+  tab = open_with([survey], [])
+  tab.add_file("all.csv", "text/csv", "#".repeat(2_000_001).bytes)
+  tab.drop_files("Harvests", ["all.csv"])
+  expect tab.is_visible("That's more than 2 MB.") and tab.value("Harvests") == ""
 }
 
 test "a file with no headings is in tonnes, whatever is opened with it" {
