@@ -119,7 +119,7 @@ fn Paste.draw_row(edit self, layout: Layout, weight: Kilos) -> List<Text> {
 
 // Each row has to be either read as it was meant, or reported. Returns the lines that were
 // reported.
-fn Paste.read_back(self) -> List<Text> {
+fn Paste.expect_none_misread(self) -> ignorable List<Text> {
   text = sim.one_of(["", "\u{feff}"]) + @lines.join(sim.one_of(["\n", "\r\n"]))
   logbook = harvests.read(text, @mark)
   reported = logbook.problems.map(problem => problem.line)
@@ -148,7 +148,8 @@ test "every row of a tidy sheet is read at its weight" (sheets: Sheets, mark: De
     }
   }
 
-  expect paste.read_back().filter(line => not unclear.has(line)) == too_wide
+  reported = paste.expect_none_misread()
+  expect reported.filter(line => not unclear.has(line)) == too_wide
 }
 
 // Titles that a person would understand, and the page may not.
@@ -175,7 +176,7 @@ test "no row is read by the wrong headings" (sheets: Sheets, mark: DecimalMark) 
     }
   }
 
-  _ = paste.read_back()
+  paste.expect_none_misread()
 }
 
 // Each has the word that a column is known by, but is about something else.
@@ -203,7 +204,7 @@ test "no row is read from a column that only looks right" (sheets: Sheets, mark:
     }
   }
 
-  _ = paste.read_back()
+  paste.expect_none_misread()
 }
 
 type DatePart = day | month | year
@@ -253,7 +254,7 @@ test "dates are read in the order that their title gives, or reported" (
     }
   }
 
-  reported = paste.read_back()
+  reported = paste.expect_none_misread()
   expect out_of_order.filter(line => not reported.has(line)) == []
   expect reported.filter(line => not out_of_order.has(line) and not unknown.has(line)) == []
 }
@@ -286,7 +287,7 @@ test "no row is read by the headings before its own" (sheets: Sheets, mark: Deci
     }
   }
 
-  _ = paste.read_back()
+  paste.expect_none_misread()
 }
 
 test "no row is read from cells that have slid along" (sheets: Sheets, mark: DecimalMark) {
@@ -301,7 +302,7 @@ test "no row is read from cells that have slid along" (sheets: Sheets, mark: Dec
     }
   }
 
-  _ = paste.read_back()
+  paste.expect_none_misread()
 }
 
 // Returns the first place at which a cell could shift one that's read. In a sheet that starts with
@@ -335,7 +336,7 @@ test "a row that has lost or gained cells is reported, wherever that could matte
     }
   }
 
-  reported = paste.read_back()
+  reported = paste.expect_none_misread()
   expect miscounted.filter(row => not reported.has(row)) == []
 }
 
@@ -357,7 +358,7 @@ test "no row is misread once a sheet's tabs have become spaces" (
   }
 
   paste.lines = paste.lines.map(line => line.replace("\"", "").replace("\t", " "))
-  _ = paste.read_back()
+  paste.expect_none_misread()
 }
 
 test "no row that's typed below a pasted sheet is misread" (sheets: Sheets, mark: DecimalMark) {
@@ -373,7 +374,7 @@ test "no row that's typed below a pasted sheet is misread" (sheets: Sheets, mark
     }
   }
 
-  _ = paste.read_back()
+  paste.expect_none_misread()
 }
 
 const hashed_cells: [Str] = ["#41", "#N/A", "#REF!", "########"]
@@ -389,7 +390,7 @@ test "no row is lost to a # in one of its cells" (sheets: Sheets, mark: DecimalM
     }
   }
 
-  _ = paste.read_back()
+  paste.expect_none_misread()
 }
 
 test "a # anywhere in a date, a field or a weight is reported, and named" (
@@ -406,7 +407,8 @@ test "a # anywhere in a date, a field or a weight is reported, and named" (
   cell = "{cell[..at]}#{cell[at..]}"
   row = separator.join(cells)
   paste.lines.push(row)
-  expect paste.read_back().last() == row
+  reported = paste.expect_none_misread()
+  expect reported.last() == row
 
   // These have another mistake to name: too many cells for spaces, or commas that pass for cells.
   before = row.cut('#').0
@@ -434,7 +436,7 @@ test "no weight is lost, however many cells beside it are errors" (
     }
   }
 
-  _ = paste.read_back()
+  paste.expect_none_misread()
 }
 
 // A file may have good headings, faulty ones or none, and any slip in its rows.
