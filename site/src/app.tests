@@ -120,6 +120,18 @@ test "saved records mean the same after a look at the example" {
   expect rows_of(tab, ".history") == ["1 | 10 | 102,0 | 102,0"]
 }
 
+test "the example is still known for one after a reload, with decimal commas" {
+  tab = open_records()
+  tab.type("Figures look like", "1.234,5")
+  tab.click("Enter your own")
+  tab.click("Show the example")
+  tab.reload()
+  expect tab.is_visible("This is an example estate.")
+  expect status_of(tab, "records") == "18 notes, 68 harvests"
+  go_to(tab, "records")
+  expect tab.value("Figures look like") == "comma"
+}
+
 test "no way of starting over changes a setting" {
   set_time_limit(120s)
   buttons: List<Text> = each(

@@ -1,4 +1,4 @@
-import ./helpers { date, estate_from, harvests_from }
+import ./helpers { date, equal_fields, estate_from, harvests_from }
 
 const notes = "2015-01-01 survey 12 at 100 ha\n2020-01-01 renumber 12 as 5"
 
@@ -53,6 +53,26 @@ test "a refusal gives the figures that disagree" {
     == "Field 5 has only 100 ha, so 101 ha can't be taken from it."
   expect explained("2021-01-01 retire 12")
     == "No field is numbered 12 on 2021-01-01 (it was given up on 2020-01-01)."
+}
+
+// The notes begin on line 3, below the surveys of fields 1 and 2.
+fn to_mend(lines: [Str]) -> List<Text> {
+  estate = estate_from([equal_fields.join("\n"), lines.join("\n")])
+  refused = estate.refused else return []
+  explain(refused, estate.land, :point).map(it => "{it.line}: {it.message}")
+}
+
+test "a refusal names a number that's in use, or that's given twice" {
+  expect to_mend(["2020-02-01 renumber 1 as 2"]) == [
+    "3: Other ground is already numbered 2 on 2020-02-01. Renumber that first, or use “resurvey” if it's the same ground.",
+  ]
+  expect to_mend(["2020-02-01 merge 1, 01 into 3"]) == ["3: Field 1 is named twice."]
+}
+
+test "a field that's gone is told of in the same words, in a redrawing or any other note" {
+  change = each("redraw rest from 2 to 3", "split 2 into 3 25 ha, 4 25 ha")
+  expect to_mend(["2020-02-01 retire 2", "2021-02-01 {change}"])
+    == ["4: No field is numbered 2 on 2021-02-01 (it was given up on 2020-02-01)."]
 }
 
 test "a harvest is questioned on the day that its number passes to newly surveyed ground" {

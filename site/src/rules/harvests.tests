@@ -120,6 +120,28 @@ test "a row whose cells may have slid into the next column is reported" {
     == ["2: Expected 4 cells, but found 3. Put tabs or semicolons between the cells."]
 }
 
+test "a row with two faults gets one message" {
+  lines = [
+    "date;field;loads;tonnes",
+    "31/02/2019;1;4000",
+    "31/02/2019;1;4#0",
+    "date,field,tonnes,notes",
+    "31/02/2019,1,3,850,",
+    "28/02/2019,1,3,850,",
+  ]
+  expect read(lines.join("\n"), :point).harvests == []
+  expect problems(lines.join("\n")) == [
+    "2: Expected 4 cells, but found 3. Keep the blank ones, and put quotation marks round any that has the separator in it.",
+    "3: A # starts a remark, so it may have cut “4” short. Take it out, or put a space before it if a remark follows.",
+    "5: Expected a date such as 2021-08-31 or 31/08/2021, but found “31/02/2019”.",
+    "6: Expected 4 cells, but found 5. Put tabs or semicolons between the cells.",
+  ]
+  expect problems("date;field;tonnes;notes\n31/02/2019,1,3,850\n28/02/2019,1,3,850") == [
+    "2: Expected a date such as 2021-08-31 or 31/08/2021, but found “31/02/2019”.",
+    "3: A figure may be cut in two here. Put tabs or semicolons between the cells.",
+  ]
+}
+
 test "a heading that's too wide for spaces stops its rows, however they're set apart" {
   expect problems("date field net t\n2021-08-31;12;500;140") == [
     "1: {too_wide(4)}",
@@ -230,6 +252,20 @@ test "a title with its date in another order says which dates are read, however 
   expect problems("field;t;{title}\n12;7;06/04/2020") == [
     "1: The page only reads dates as day, month, year (31/08/2021) or year, month, day (2021-08-31). Rewrite those under “{title}”, and then their title.",
     "2: Mend the headings on line 1 first, or put “# ” before that line if it has none.",
+  ]
+}
+
+test "a title's order of dates is judged before its other words" {
+  mend_first = "2: Mend the headings on line 1 first, or put “# ” before that line if it has none."
+  expect problems("Data mmaaaa;Talhão;t\n2019-06-01;1;4000") == [
+    "1: The page only reads dates as day, month, year (31/08/2021) or year, month, day (2021-08-31). Rewrite those under “Data mmaaaa”, and then their title.",
+    mend_first,
+  ]
+
+  title = each("Data (aa/mm/dd)", "Data ddmmaaaa")
+  expect problems("{title};Talhão;t\n2019-06-01;1;4000") == [
+    "1: If “{title}” is the day of the harvest, call it “date”. If not, give that title to the right column, and rename this one.",
+    mend_first,
   ]
 }
 

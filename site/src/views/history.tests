@@ -97,6 +97,33 @@ test "the history can be downloaded" {
   ]
 }
 
+test "both downloads have the same decimal mark, guard and unreadable lines" {
+  tab = open_with(
+    [
+      "2019-01-01 medir 3-07 com 12,5 ha",
+      "2020-02-01 retirar 2,5 ha do 3-07",
+      "2020-02-01 acrescentar 6 ha ao 3-07",
+    ],
+    ["01/06/2019;3-07;1.000", "01/07/2019;9;7,5", "01/08/2019;3-07;muito"],
+  )
+  tab.type("Figures look like", "1.234,5")
+  go_to(tab, "history")
+  (full, yields) = (download_by(tab, "Download CSV"), download_by(tab, "Download yields"))
+  expect full.text.starts_with("\u{feff}") and yields.text.starts_with("\u{feff}")
+  expect full.unquoted_lines(separator: ';') == [
+    "season;field;total_t;measured_t;apportioned_t;is_estimate;area_ha;recorded_ha;yield_t_per_ha",
+    ";unreadable line 3;;;;;;;",
+    "2019/20;'3-07;800,000;0,000;800,000;yes;16,0000;10,0000;80,00",
+    "2019/20;retired land;200,000;0,000;200,000;yes;;;",
+    "2019/20;held back;7,500;7,500;0,000;no;;;",
+  ]
+  expect yields.unquoted_lines(separator: ';') == [
+    "field;area_ha;2019/20;mean_t_per_ha;is_estimate_2019/20;is_estimate_mean",
+    "unreadable line 3;;;;;",
+    "'3-07;16,0000;80,00;80,00;yes;yes",
+  ]
+}
+
 test "estimates are hatched, and better yields are shaded more deeply" {
   tab = open_small_estate("history")
   expect tab.texts(css(".figure.hatched")) == ["≈80.0", "≈0.0", "≈84.0"]

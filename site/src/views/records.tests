@@ -1,6 +1,8 @@
 import test_tabs { css, open_blank_tab, wait }
 import ../rules/notes
-import ./helpers { go_to, open_records, open_with, rows_of, status_of }
+import ./helpers {
+  go_to, open_records, open_two_fields, open_with, problems_in, rows_of, status_of,
+}
 
 with test_tabs
 
@@ -105,6 +107,22 @@ test "a harvest in the future is questioned even if it's held back" {
 test "a harvest in the future is questioned even while a note is wrong" {
   tab = open_with(["oops"], ["2091-08-01;1;1500"])
   expect tab.texts(css(".problems.warning li")) == ["Line 1 {to_come}"]
+}
+
+test "a line's warnings keep their order" {
+  tab = open_two_fields(notes: ["2091-02-01 renumber 1 as 3"], harvests: [
+    "2091-02-01;3;10", "2091-02-01;3;10",
+  ])
+  same_day = "Field 3 was redrawn that same day. This counts for the new one."
+  expect problems_in(tab) == [
+    "Line 3 This date is still to come, but the note counts as done.",
+    "Line 1 {to_come}",
+    "Line 1 {same_day}",
+    "Line 1 That makes 0.4 t/ha for the season. Check the unit and the decimal mark.",
+    "Line 2 {to_come}",
+    "Line 2 This repeats line 1. Both are counted.",
+    "Line 2 {same_day}",
+  ]
 }
 
 // A test starts on 2027-03-01, just after 09:00 UTC.

@@ -144,6 +144,22 @@ test "a redrawing is one entry in the account of hectares" {
   expect status_of(tab, "areas") == "Every hectare agrees"
 }
 
+test "new ground that goes to two fields is added up, apart from a survey difference" {
+  tab = open_two_fields(notes: redraws([
+    "30 ha from 1 to 7",
+    "20.4 ha from 1 to 8",
+    "2 ha from outside to 7",
+    "8 ha from outside to 8",
+  ]))
+  expect history_in(tab)
+    == ["2 | 50 | 60.0 | 60.0", "7 | 32 | ≈119.0* | ≈119.0", "8 | 28.4 | ≈119.0* | ≈119.0"]
+  go_to(tab, "areas")
+  expect rows_of(tab, ".areas")[2..] == [
+    "2020-02-01 | 1 and new ground redrawn into 7 and 8 | 50 | +10 |  | Field 1: +0.4 (0.8%) | 60.4",
+  ]
+  expect tab.texts(css(".stats dd")) == ["110 ha", "0 ha", "+0.4 ha", "110.4 ha"]
+}
+
 test "each field's survey difference is shown, even if they cancel out" {
   tab = open_two_fields(notes: each(redraws(resurveyed), redraws(resurveyed.reversed())))
   go_to(tab, "areas")
