@@ -5,13 +5,18 @@ import ./reading { Unreadable }
 
 pub const separators = ascii_set("\t;, ")
 
-pub fn cells_of(line: Str) -> List<Text> {
-  separator = separator_in(line) else return line.words().list().map(word => Text(word))
+// There's no separator if the cells are set apart by spaces.
+pub data Cells { texts: List<Text>, separator: csv.Separator? }
+
+pub fn cells_of(line: Str) -> Cells {
+  separator = separator_in(line)
+    else return Cells { texts: line.words().list().map(word => Text(word)), separator: none }
+
   rows = csv.rows(line, separator) catch _ {
     fail Unreadable { message: "A quotation mark is out of place." }
   }
 
-  rows.flat_map(row => row.map(cell => Text(unicode.trim(cell))))
+  Cells { texts: rows.flat_map(row => row.map(cell => Text(unicode.trim(cell)))), separator }
 }
 
 // Returns none if the cells are set apart by spaces, when a comma can only be in a figure.

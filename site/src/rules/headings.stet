@@ -1,4 +1,5 @@
 // Finds a sheet's columns by their titles.
+import csv
 import text_search
 import ./cells { has_date, has_digit, is_figure, rough_cells }
 import ./figures { Unit }
@@ -18,6 +19,19 @@ pub fn Columns.needed(self) -> Int { max(@date, max(@field, @weight)) + 1 }
 
 // In such a sheet, a cell too few or too many among the other columns can't shift these three.
 pub fn Columns.come_first(self) -> Bool { @needed() == 3 }
+
+// What a row is read by. Under a heading that can't be read, a row could have its cells in any
+// order, and in either unit.
+pub type Heading = known(Columns, csv.Separator?) | unclear(line: Int)
+
+pub fn Heading.columns(self) -> Columns {
+  match self {
+    :known(columns, _) => columns
+    :unclear(line) => fail Unreadable {
+      message: "Mend the headings on line {line} first, or put “# ” before that line if it has none.",
+    }
+  }
+}
 
 const date_words: [Str] = ["date", "day", "data", "dia"]
 const field_words: [Str] = ["field", "talhao"]

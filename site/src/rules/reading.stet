@@ -14,9 +14,11 @@ pub data Line { number: Int, whole: Str, text: Str, remark: Str }
 
 pub fn Line.has_text(self) -> Bool { not unicode.trim(@text).is_empty() }
 
+pub fn Line.has_remark(self) -> Bool { @whole.has('#') }
+
 // Whether its remark starts with no space before the #.
 pub fn Line.runs_into_hash(self) -> Bool {
-  @whole.has('#') and @has_text() and @text.ends_with(unicode.trim(@text))
+  @has_remark() and @has_text() and @text.ends_with(unicode.trim(@text))
 }
 
 pub fn all_lines(text: Str) -> List<Line> {
