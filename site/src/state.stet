@@ -12,7 +12,7 @@ import ./rules/history
 import ./rules/kinship { Kinship }
 import ./rules/notes
 import ./rules/reading { Problem }
-import ./rules/redrawing { Tolerance }
+import ./rules/changes { Tolerance }
 import ./rules/seasons { Season }
 
 // In Brazil's Centre-South, a season runs from April to March.

@@ -5,7 +5,7 @@ import ./meaning {
   area_in, area_on, fits, is_accounted_for, may_give, may_receive, piece_of, received_by, rest_of,
 }
 import ./notes { Change, Note, Transfer }
-import ./redrawing {
+import ./changes {
   Outline, Refusal, Source, Tolerance, are_distinct, are_near, is_called_for, is_used_up,
 }
 import ./succession { Area, Succession }

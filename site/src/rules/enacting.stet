@@ -2,7 +2,7 @@
 import time { Date }
 import ./meaning { is_followed }
 import ./notes { Note }
-import ./redrawing { Outline, Refusal, Source, are_distinct, is_called_for, is_used_up }
+import ./changes { Outline, Refusal, Source, are_distinct, is_called_for, is_used_up }
 import ./succession { Ending, Heir, NumberInUse, Plot, Succession }
 
 // Nothing on record happened after this day.

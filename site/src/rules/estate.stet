@@ -4,7 +4,7 @@ import ./block
 import ./enacting { is_no_later }
 import ./meaning { fits, is_followed }
 import ./notes { Note }
-import ./redrawing { Outline, Refusal, Tolerance }
+import ./changes { Outline, Refusal, Tolerance }
 import ./succession { Succession }
 
 // What one note did. `difference` is the area that appeared, or went missing, between two surveys.
@@ -126,7 +126,7 @@ fn Estate.follow(edit self, note: Note, tolerance: Tolerance) fails Refusal {
       and @steps.map(it => it.note) == (old @steps).map(it => it.note) + [note]
   }
 
-  outlines = redrawing.outline(@land, note.day, note.change, tolerance)
+  outlines = changes.outline(@land, note.day, note.change, tolerance)
   (ended, drawn) = enacting.enact(edit @land, note, outlines)
   @steps.push(step_for(@land, note, ended, drawn, outlines))
   @versions = proof_only(@versions + [@land])

@@ -9,7 +9,7 @@ import ./figures { DecimalMark }
 import ./harvests { Harvest }
 import ./helpers { date, estate_from, harvests_from }
 import ./history
-import ./redrawing { Tolerance }
+import ./changes { Tolerance }
 import ./seasons { Season, Weight }
 import ./sheet
 import ./yield_sheet

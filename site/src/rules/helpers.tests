@@ -4,7 +4,7 @@ import ./estate { Estate }
 import ./figures
 import ./harvests { Harvest }
 import ./notes
-import ./redrawing { Tolerance }
+import ./changes { Tolerance }
 
 pub fn date(text: Str) -> Date { Date.parse(text) else panic("a test's dates are real") }
 
