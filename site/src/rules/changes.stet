@@ -1,6 +1,6 @@
-// Works out what one note does to the ground, and checks its areas.
+// Works out what any kind of note does to the ground, and checks its areas.
 import time { Date }
-import ./block { Fault }
+import ./redrawing { Fault }
 import ./meaning { all_differ, are_fields, area_on, draws, fits, gives, takes }
 import ./notes { Change, Piece }
 import ./succession { Area, Succession }
@@ -110,7 +110,7 @@ pub fn outline(land: Succession, day: Date, change: Change, tolerance: Tolerance
       part = Source { plot: field.plot, area: area else field.area }
       remainder(number, field, part.area) + [made_of(none, [part])]
     }
-    :redraw(lines) => block.outline(land, day, lines, tolerance)
+    :redraw(lines) => redrawing.outline(land, day, lines, tolerance)
   }
 }
 

@@ -1,6 +1,6 @@
 // Puts into words the notes that were refused, and the lines that deserve a second look.
 import time { Date }
-import ./block { Fault, Mistake }
+import ./redrawing { Fault, Mistake }
 import ./estate { Estate, Refused, Step }
 import ./figures { DecimalMark, hectares, tonnes }
 import ./harvests { Harvest }

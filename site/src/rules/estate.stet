@@ -1,6 +1,6 @@
 // Reconstructs the succession of fields, by following the notes in the order of their dates.
 import extra/text_order
-import ./block
+import ./redrawing
 import ./enacting { is_no_later }
 import ./meaning { fits, is_followed }
 import ./notes { Note }
@@ -72,10 +72,10 @@ spec fn comes_of_its_notes(estate: Estate, tolerance: Tolerance) -> Bool {
 pub fn reconstruct(notes: [Note], tolerance: Tolerance) -> Estate {
   claim comes_of_its_notes(result, tolerance)
   claim if result.refused is none {
-    result.steps.map(step => step.note) == by_date(block.gather(notes))
+    result.steps.map(step => step.note) == by_date(redrawing.gather(notes))
   }
 
-  in_order = by_date(block.gather(notes))
+  in_order = by_date(redrawing.gather(notes))
   var estate = Estate {}
   for at, note in in_order {
     // The notes are in date order, so a number's field on a note's day is the one that has it now.

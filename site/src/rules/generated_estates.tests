@@ -119,7 +119,7 @@ fn Farm.roughly(self, area: Int) -> Int {
 type Change = survey | resurvey | split | merge | renumber | move | add | retire | redraw
 
 // Returns the note to write, if such a change can be made. A redrawing has a line for each piece.
-fn Farm.redraw(edit self, change: Change) -> Text? {
+fn Farm.make(edit self, change: Change) -> Text? {
   used = shuffled(@fields.keys())
   match change {
     :survey => {
@@ -154,7 +154,7 @@ fn Farm.redraw(edit self, change: Change) -> Text? {
       gives_area = @fields.has(number) or Sim.below(2) == 0
       if gives_area { "retire {ha(part.area)} of {number}" } else { "retire {number}" }
     }
-    :redraw => @redraw_block(used[..min(used.size, Sim.below(5))])
+    :redraw => @redraw(used[..min(used.size, Sim.below(5))])
   }
 }
 
@@ -198,7 +198,7 @@ fn Farm.renumber(edit self, earlier: [Int]) -> Text? {
 }
 
 // All the givers are taken up before any piece is laid down. A place with no number is outside.
-fn Farm.redraw_block(edit self, givers: [Int]) -> Text? {
+fn Farm.redraw(edit self, givers: [Int]) -> Text? {
   grounds = givers.map(number => @give_up(number))
   free = @free_numbers()
   takers = free[..min(free.size, 1 + Sim.below(4))]
@@ -272,7 +272,7 @@ fn Farm.live(edit self, changes: [Change], cuts: [u32]) {
   var notes = List<Text>(), later_lines = List<Text>(), redrawn_by: Int? = none
   for change in changes {
     if change == :redraw and redrawn_by is not none { continue }
-    note = @redraw(change) else continue
+    note = @make(change) else continue
     lines = note.lines()
     notes.push(lines[0])
     for line in lines[1..] { later_lines.push(line) }

@@ -1,6 +1,6 @@
 // Who inherited whose ground. A field's number can be reused, so everything here is about plots. A
-// plot is one piece of ground under one number, from the day it was drawn to the day it was
-// redrawn, and it's known by its position in the succession.
+// plot is one piece of ground under one number, from the day it was drawn to the day that a note
+// ended it, and it's known by its position in the succession.
 import time { Date }
 
 // In square metres.

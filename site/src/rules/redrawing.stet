@@ -1,4 +1,4 @@
-// Redraws a block of fields at once, from the surveyor's list of pieces.
+// Works out a redrawing: one date's `redraw` lines, which redraw a block of fields at once.
 import time { Date }
 import extra/text_order
 import ./meaning {
