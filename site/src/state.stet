@@ -12,8 +12,8 @@ import ./rules/history
 import ./rules/kinship { Kinship }
 import ./rules/notes
 import ./rules/reading { Problem }
-import ./rules/changes { Tolerance }
 import ./rules/seasons { Season }
+import ./rules/tolerance { Tolerance }
 
 // In Brazil's Centre-South, a season runs from April to March.
 pub data Records {

@@ -1,70 +1,12 @@
 // Works out what any kind of note does to the ground, and checks its areas.
 import time { Date }
-import ./redrawing { Fault }
-import ./meaning { all_differ, are_fields, area_on, draws, fits, gives, takes }
+import ./meaning { all_differ, are_fields, area_on, fits }
+import ./mistakes { Mistake }
 import ./notes { Change, Piece }
+import ./outlines { Outline, Source, are_distinct, is_called_for, is_used_up }
+import ./redrawing
 import ./succession { Area, Succession }
-
-// How far a note's hectares may be from those on record, as a percentage. Surveys rarely agree.
-pub type Tolerance = Int where 0 <= it <= 100
-
-pub type Refusal =
-  | no_such_field(Text)
-  | number_in_use(Text)
-  | named_twice(Text)
-  | areas_disagree(on_record: Int, in_note: Int)
-  | too_small(number: Text, has: Area, asked: Area)
-  | faulty_lines(List<Fault>)
-
-pub data Source { plot: Size, area: Area }
-
-// A plot to draw, and the ground that it's made of. It's retired land if it has no number.
-pub data Outline { number: Text?, area: Area, sources: List<Source>, new_ground: Int = 0 }
-
-// The outline is of a plot that the note draws, and has only ground that the note gives it.
-pub spec fn is_called_for(outline: Outline, land: Succession, day: Date, change: Change) -> Bool {
-  draws(land, day, change, outline.number, outline.area)
-    and are_distinct(outline.sources)
-    and every source in outline.sources {
-      land.plots.get(source.plot) is some(plot)
-        and plot.number is some(number)
-        and plot.goes_by(number, day)
-        and takes(change, number)
-        and gives(change, number, plot.area, outline.number, source.area)
-    }
-}
-
-pub spec fn are_distinct(sources: [Source]) -> Bool {
-  every i, a in sources {
-    every j, b in sources { i == j or a.plot != b.plot }
-  }
-}
-
-// If the note takes this plot, the outlines have all that it gives.
-pub spec fn is_used_up(
-  at: Size,
-  outlines: [Outline],
-  land: Succession,
-  day: Date,
-  change: Change,
-) -> Bool {
-  plot = land.plots.get(at) else return true
-  number = plot.number else return true
-  if not (plot.goes_by(number, day) and takes(change, number)) { return true }
-  (any it in outlines {
-    any source in it.sources { source.plot == at }
-  })
-    and every to: Text? {
-      every area: Int {
-        if gives(change, number, plot.area, to, area) {
-          any it in outlines {
-            it.number == to
-              and any source in it.sources { source.plot == at and source.area == area }
-          }
-        }
-      }
-    }
-}
+import ./tolerance { Tolerance, are_near }
 
 pub fn outline(land: Succession, day: Date, change: Change, tolerance: Tolerance) -> List<Outline> {
   claim succeeds == fits(land, day, change, tolerance)
@@ -126,7 +68,7 @@ fn find(land: Succession, number: Str, day: Date) -> Source {
   claim succeeds == (area_on(land, number, day) > 0)
   claim if succeeds { is_field(result, land, number, day) }
 
-  plot = land.plot_on(number, day) else fail Refusal.no_such_field(number)
+  plot = land.plot_on(number, day) else fail Mistake.no_such_field(number)
   Source { plot, area: land.plots[plot].area }
 }
 
@@ -150,7 +92,7 @@ fn check_for_repeats(numbers: [Text]) {
 
   var seen = Set<Text>()
   for number in numbers {
-    if not seen.add(number) { fail Refusal.named_twice(number) }
+    if not seen.add(number) { fail Mistake.named_twice(number) }
   }
 }
 
@@ -160,7 +102,7 @@ fn made_of(take number: Text?, take sources: List<Source>) -> Outline {
 
 // What's left of a field once an area has been taken from it, if anything is.
 fn remainder(number: Str, field: Source, taken: Area) -> List<Outline> {
-  if taken > field.area { fail Refusal.too_small(number, field.area, taken) }
+  if taken > field.area { fail Mistake.too_small(number, field.area, taken) }
   area = Area.of(field.area - taken) else return []
   [made_of(number, [Source { plot: field.plot, area }])]
 }
@@ -181,9 +123,5 @@ fn merge(take fields: List<Source>, number: Str, stated: Area?, tolerance: Toler
 fn check_areas(on_record: Int, in_note: Int, tolerance: Tolerance) {
   claim succeeds == ((in_note - on_record).abs() * 100 <= on_record * tolerance)
 
-  if not are_near(on_record, in_note, tolerance) { fail Refusal.areas_disagree(on_record, in_note) }
-}
-
-pub fn are_near(on_record: Int, in_note: Int, tolerance: Tolerance) -> Bool {
-  (i128(in_note) - on_record).abs() * 100 <= i128(on_record) * tolerance
+  if not are_near(on_record, in_note, tolerance) { fail Mistake.areas_disagree(on_record, in_note) }
 }

@@ -1,10 +1,10 @@
 // Puts into words the notes that were refused, and the lines that deserve a second look.
 import time { Date }
-import ./redrawing { Fault, Mistake }
 import ./estate { Estate, Refused, Step }
 import ./figures { DecimalMark, hectares, tonnes }
 import ./harvests { Harvest }
 import ./history
+import ./mistakes { Mistake }
 import ./reading { Problem }
 import ./seasons { Season }
 import ./succession { Succession }
@@ -13,28 +13,10 @@ import ./succession { Succession }
 const least_likely_yield = 5.0
 const most_likely_yield = 300.0
 
+// A line with several mistakes is still one line to mend.
 pub fn explain(refused: Refused, land: Succession, mark: DecimalMark) -> List<Problem> {
   day = refused.note.day
-  message = match refused.reason {
-    :no_such_field(number) => "{absence(land, number, day)}."
-    :number_in_use(number) => "Other ground is already numbered {number} on {day}. Renumber that first, or use “resurvey” if it's the same ground."
-    :named_twice(number) => "Field {number} is named twice."
-    :too_small(number, has, asked) => "Field {number} has only {hectares(has, mark)}, so {hectares(asked, mark)} can't be taken from it."
-    :areas_disagree(on_record, in_note) => "The note accounts for {hectares(in_note, mark)}, but {hectares(on_record, mark)} are on record. Correct it, or put a “retire” or a “resurvey” before it."
-    :faulty_lines(faults) => return explain_faults(faults, land, day, mark)
-  }
-
-  [Problem { line: refused.note.line, message }]
-}
-
-// A line with several mistakes is still one line to mend.
-fn explain_faults(
-  faults: [Fault],
-  land: Succession,
-  day: Date,
-  mark: DecimalMark,
-) -> List<Problem> {
-  faults
+  refused.faults
     .sorted_by(fault => fault.line)
     .group_by(fault => fault.line)
     .map((line, on_line) => Problem {
@@ -46,10 +28,14 @@ fn explain_faults(
 fn explain_mistake(mistake: Mistake, land: Succession, day: Date, mark: DecimalMark) -> Text {
   match mistake {
     :no_such_field(number) => "{absence(land, number, day)}."
+    :number_in_use(number) => "Other ground is already numbered {number} on {day}. Renumber that first, or use “resurvey” if it's the same ground."
+    :named_twice(number) => "Field {number} is named twice."
+    :areas_disagree(on_record, in_note) => "The note accounts for {hectares(in_note, mark)}, but {hectares(on_record, mark)} are on record. Correct it, or put a “retire” or a “resurvey” before it."
+    :too_small(number, has, asked) => "Field {number} has only {hectares(has, mark)}, so {hectares(asked, mark)} can't be taken from it."
     :still_standing(number) => "Field {number} already stands, and gives nothing. Correct the number, or add “redraw rest from {number} to {number}”."
     :second_rest(number) => "Only one of field {number}'s lines may say “rest”."
     :no_rest(number, on_record, in_lines) => "Field {number} has no rest, since its other lines take {hectares(in_lines, mark)} of the {hectares(on_record, mark)} on record."
-    :areas_disagree(number, on_record, in_lines) => "Field {number}'s lines account for {hectares(in_lines, mark)}, but {hectares(on_record, mark)} are on record."
+    :lines_disagree(number, on_record, in_lines) => "Field {number}'s lines account for {hectares(in_lines, mark)}, but {hectares(on_record, mark)} are on record."
   }
 }
 

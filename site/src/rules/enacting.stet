@@ -1,8 +1,9 @@
 // Enters one note's outlines in the succession.
 import time { Date }
 import ./meaning { is_followed }
+import ./mistakes { Mistake }
 import ./notes { Note }
-import ./changes { Outline, Refusal, Source, are_distinct, is_called_for, is_used_up }
+import ./outlines { Outline, Source, are_distinct, is_called_for, is_used_up }
 import ./succession { Ending, Heir, NumberInUse, Plot, Succession }
 
 // Nothing on record happened after this day.
@@ -191,7 +192,7 @@ fn end_all(edit land: Succession, heirs: Map<Size, List<Heir>>, day: Date) {
 }
 
 // The outlines are of the plots that were drawn last.
-fn number_all(edit land: Succession, outlines: [Outline]) fails Refusal {
+fn number_all(edit land: Succession, outlines: [Outline]) fails Mistake {
   proved require outlines.size <= land.plots.size
   claim land.plots.size == (old land).plots.size
   claim if succeeds {
@@ -206,7 +207,7 @@ fn number_all(edit land: Succession, outlines: [Outline]) fails Refusal {
   for at, outline in outlines {
     number = outline.number else continue
     land.give_number(first + at, number) catch NumberInUse(clash) {
-      fail Refusal.number_in_use(clash.number)
+      fail Mistake.number_in_use(clash.number)
     }
   }
 }

@@ -1,11 +1,14 @@
 // Reconstructs the succession of fields, by following the notes in the order of their dates.
 import extra/text_order
-import ./redrawing
+import ./changes
 import ./enacting { is_no_later }
 import ./meaning { fits, is_followed }
+import ./mistakes { Fault, FaultyLines, Mistake }
 import ./notes { Note }
-import ./changes { Outline, Refusal, Tolerance }
+import ./outlines { Outline }
+import ./redrawing
 import ./succession { Succession }
+import ./tolerance { Tolerance }
 
 // What one note did. `difference` is the area that appeared, or went missing, between two surveys.
 // `new_ground_by_plot` is in the order of `drawn`.
@@ -44,7 +47,7 @@ pub fn Step.differences(self, land: Succession) -> List<Difference> {
   found
 }
 
-pub data Refused { note: Note, reason: Refusal }
+pub data Refused { note: Note, faults: List<Fault> }
 
 pub data Estate {
   land: Succession = Succession(),
@@ -81,9 +84,14 @@ pub fn reconstruct(notes: [Note], tolerance: Tolerance) -> Estate {
     // The notes are in date order, so a number's field on a note's day is the one that has it now.
     invariant every later in at..in_order.size { is_no_later(estate.land, in_order[later].day) }
 
-    estate.follow(note, tolerance) catch reason {
+    estate.follow(note, tolerance) catch refusal {
+      faults: List<Fault> = match refusal {
+        Mistake(mistake) => [Fault { line: note.line, mistake }]
+        FaultyLines(lines) => lines.faults
+      }
+
       // The note may be half done, so this starts again without it.
-      return Estate { ..reconstruct(in_order[..at], tolerance), refused: Refused { note, reason } }
+      return Estate { ..reconstruct(in_order[..at], tolerance), refused: Refused { note, faults } }
     }
   }
 
@@ -114,7 +122,7 @@ fn by_date(notes: [Note]) -> List<Note> {
   notes.sorted_by(note => note.day)
 }
 
-fn Estate.follow(edit self, note: Note, tolerance: Tolerance) fails Refusal {
+fn Estate.follow(edit self, note: Note, tolerance: Tolerance) fails Mistake | FaultyLines {
   proved require is_no_later(@land, note.day)
   claim if succeeds {
     is_followed(note, old @land, @land) and is_no_later(@land, note.day)

@@ -1,7 +1,9 @@
 import ./helpers { after, date, today }
 
-fn refusal(notes: Str, tolerance: Tolerance = 1) -> Refusal? {
-  after(notes, tolerance: tolerance).refused?.reason
+fn refusal(notes: Str, tolerance: Tolerance = 1) -> Mistake? {
+  refused = try after(notes, tolerance: tolerance).refused
+  [fault] = refused.faults else panic("only a redrawing has several")
+  fault.mistake
 }
 
 test "each kind of note leaves the right fields" {

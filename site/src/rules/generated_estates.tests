@@ -9,9 +9,9 @@ import ./figures { DecimalMark }
 import ./harvests { Harvest }
 import ./helpers { date, estate_from, harvests_from }
 import ./history
-import ./changes { Tolerance }
 import ./seasons { Season, Weight }
 import ./sheet
+import ./tolerance { Tolerance }
 import ./yield_sheet
 
 // `coverage` is the part of the ground that has a record. The page rounds each of the `cuts` at

@@ -4,7 +4,7 @@ import ./estate { Estate }
 import ./figures
 import ./harvests { Harvest }
 import ./notes
-import ./changes { Tolerance }
+import ./tolerance { Tolerance }
 
 pub fn date(text: Str) -> Date { Date.parse(text) else panic("a test's dates are real") }
 

@@ -4,11 +4,11 @@ import extra/text_order
 import ./meaning {
   area_in, area_on, fits, is_accounted_for, may_give, may_receive, piece_of, received_by, rest_of,
 }
+import ./mistakes { Fault, FaultyLines, Mistake }
 import ./notes { Change, Note, Transfer }
-import ./changes {
-  Outline, Refusal, Source, Tolerance, are_distinct, are_near, is_called_for, is_used_up,
-}
+import ./outlines { Outline, Source, are_distinct, is_called_for, is_used_up }
 import ./succession { Area, Succession }
+import ./tolerance { Tolerance, are_near }
 
 spec fn redraws_on(notes: [Note], day: Date) -> [Note] {
   notes.filter(it => it.change is :redraw(_)).filter(it => it.day == day)
@@ -65,15 +65,6 @@ pub fn gather(notes: [Note]) -> List<Note> {
   gathered
 }
 
-pub type Mistake =
-  | no_such_field(Text)
-  | still_standing(Text)
-  | second_rest(Text)
-  | no_rest(number: Text, on_record: Int, in_lines: Int)
-  | areas_disagree(number: Text, on_record: Int, in_lines: Int)
-
-pub data Fault { line: Int, mistake: Mistake }
-
 // Outlines a plot for each number that receives, and one for all the ground that's retired.
 pub fn outline(
   land: Succession,
@@ -97,7 +88,7 @@ pub fn outline(
   }
 
   faults = faults_in(land, day, lines, tolerance)
-  if not faults.is_empty() { fail Refusal.faulty_lines(faults) }
+  if not faults.is_empty() { fail FaultyLines { faults } }
 
   givers = givers_in(land, day, lines)
   by_taker = lines.group_by(it => it.taker)
@@ -223,7 +214,7 @@ fn faults_in_areas(
   rests = lines.filter(it => it.area is none)
   var faults = List<Fault>()
   if (rests.is_empty() or stated > area) and not are_near(area, stated, tolerance) {
-    faults.push(Fault { line: lines[0].line, mistake: :areas_disagree(number, area, stated) })
+    faults.push(Fault { line: lines[0].line, mistake: :lines_disagree(number, area, stated) })
   }
 
   if rests.is_empty() { return faults }

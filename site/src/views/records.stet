@@ -1,7 +1,7 @@
 // The first stage, where notes and harvests are pasted.
 import ../rules/figures { DecimalMark }
 import ../rules/harvests
-import ../rules/changes { Tolerance }
+import ../rules/tolerance { Tolerance }
 import ../state
 import ./editor { Editor }
 
