@@ -17,13 +17,14 @@ pub data Step {
   ended: List<Size>,
   drawn: List<Size>,
   area_before: Int,
-  new_ground: Int,
   new_ground_by_plot: List<Int>,
   retired: Int,
   difference: Int,
 }
 
-pub fn Step.area_after(self) -> Int { @area_before + @new_ground - @retired + @difference }
+pub fn Step.new_ground(self) -> Int { @new_ground_by_plot.sum() }
+
+pub fn Step.area_after(self) -> Int { @area_before + @new_ground() - @retired + @difference }
 
 // How far a survey is from the area `before` it. It has a number if it's about just one of a step's
 // fields.
@@ -148,16 +149,15 @@ fn step_for(
   outlines: [Outline],
 ) -> Step {
   area_before = ended.sum(plot => land.plots[plot].area)
-  new_ground = outlines.sum(outline => outline.new_ground)
+  new_ground_by_plot = outlines.map(outline => outline.new_ground)
   Step {
     note,
     ended,
     drawn,
     area_before,
-    new_ground,
-    new_ground_by_plot: outlines.map(outline => outline.new_ground),
+    new_ground_by_plot,
     retired: outlines.filter(outline => outline.number is none).sum(outline => outline.area),
-    difference: outlines.sum(outline => outline.area) - area_before - new_ground,
+    difference: outlines.sum(outline => outline.area) - area_before - new_ground_by_plot.sum(),
   }
 }
 
@@ -177,7 +177,7 @@ pub data AreaBalance { brought_in: Int, retired: Int, difference: Int, today: In
 
 pub fn Estate.area_balance(self) -> AreaBalance {
   AreaBalance {
-    brought_in: @steps.sum(step => step.new_ground),
+    brought_in: @steps.sum(step => step.new_ground()),
     retired: @steps.sum(step => step.retired),
     difference: @steps.sum(step => step.difference),
     today: @land.plots.filter(plot => plot.is_current()).sum(plot => plot.area),

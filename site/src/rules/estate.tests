@@ -58,7 +58,7 @@ test "a refused note changes nothing, and no later note is followed" {
 test "each step accounts for its hectares" {
   steps = after("2020-01-01 split 1 into 3 60 ha, 4 39.5 ha\n2021-01-01 retire 2 ha of 2").steps
   expect steps.map(
-    it => (it.area_before, it.new_ground, it.retired, it.difference, it.area_after())
+    it => (it.area_before, it.new_ground(), it.retired, it.difference, it.area_after())
   )
     == [
       (0, 1_000_000, 0, 0, 1_000_000),

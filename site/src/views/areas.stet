@@ -59,7 +59,7 @@ fn row_for(step: Step) -> Row {
     note: step.note.change.describe(state.mark),
     remark: step.note.remark,
     before: step.area_before,
-    new_ground: step.new_ground,
+    new_ground: step.new_ground(),
     retired: step.retired,
     difference: step.difference,
     after: step.area_after(),
