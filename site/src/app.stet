@@ -2,7 +2,7 @@ import icons { Icon }
 import widgets/dialog
 import widgets/tabs
 import widgets/toasts
-import ./state
+import ./saving/damage
 import ./views/areas { AreasStage }
 import ./views/carrying { CarryingStage }
 import ./views/damaged { DamagedRecords }
@@ -13,7 +13,7 @@ import ./views/start_over { StartOver }
 import ./views/succession { SuccessionStage }
 
 // Damaged records are only discarded after a yes.
-claim before state.discard_damaged(_) { dialog.confirm returned true }
+claim before damage.discard(_) { dialog.confirm returned true }
 
 view Page() {
   <div class="page">

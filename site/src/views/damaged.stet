@@ -1,7 +1,7 @@
 // Says that saved records couldn't be read, and offers their text.
 import icons { Icon }
 import widgets/dialog
-import ../state
+import ../saving/damage
 import ./text_files
 
 action discard(text: Text) {
@@ -13,11 +13,11 @@ action discard(text: Text) {
     accept: "Discard",
     is_destructive: true,
   )
-  if is_sure { state.discard_damaged(text) }
+  if is_sure { damage.discard(text) }
 }
 
 pub view DamagedRecords() {
-  for at, text in state.damaged_texts key at {
+  for at, text in damage.texts key at {
     <aside class="alert danger damaged" role="alert">
       <span>
         <b>"The saved records couldn't be read."</b>

@@ -2,7 +2,7 @@ import csv
 import json
 import test_tabs { BrowserTab, css, open_tab }
 import ../rules/helpers as rule_helpers { equal_fields }
-import ../state { Records }
+import ../saving/entries { Records }
 
 pub fn go_to(tab: BrowserTab, stage: Str) { tab.click(css("[data-stage={stage}]")) }
 

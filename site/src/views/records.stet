@@ -2,6 +2,7 @@
 import ../rules/figures { DecimalMark }
 import ../rules/harvests
 import ../rules/tolerance { Tolerance }
+import ../saving/entries
 import ../state
 import ./editor { Editor }
 
@@ -11,7 +12,7 @@ pub view RecordsStage() {
     other = state.mark.other()
     <p class="alert warning">
       <span>"Some figures look as if they're written like {other.example}."</span>
-      <button class="small" on.click={state.set_mark(other)}>"Read them that way"</button>
+      <button class="small" on.click={entries.set_mark(other)}>"Read them that way"</button>
     </p>
   }
   <div class="editors">
@@ -24,7 +25,7 @@ pub view RecordsStage() {
       between_files={"\n"}
       errors={state.note_problems}
       warnings={state.note_doubts}
-      on.edit={state.set_notes(value)}
+      on.edit={entries.set_notes(value)}
     >
       <NoteGuide/>
     </Editor>
@@ -37,7 +38,7 @@ pub view RecordsStage() {
       between_files={harvests.between_files}
       errors={state.logbook.problems}
       warnings={state.harvest_doubts}
-      on.edit={state.set_harvests(value)}
+      on.edit={entries.set_harvests(value)}
     >
       <HarvestGuide/>
     </Editor>
@@ -55,19 +56,19 @@ view Settings() {
   <div class="settings">
     <label>
       "Figures look like"
-      <select value={state.mark} on.change={state.set_mark(value)}>
+      <select value={state.mark} on.change={entries.set_mark(value)}>
         for mark in DecimalMark.all { <option value={mark.name}>{mark.example}</option> }
       </select>
     </label>
     <label>
       "Seasons start in"
-      <select value={state.first_month} on.change={state.set_first_month(value)}>
+      <select value={state.first_month} on.change={entries.set_first_month(value)}>
         for at, month in months key at { <option value="{at + 1}">{month}</option> }
       </select>
     </label>
     <label>
       "Areas may differ by"
-      <select value={state.tolerance} on.change={state.set_tolerance(value)}>
+      <select value={state.tolerance} on.change={entries.set_tolerance(value)}>
         for percent in tolerances { <option value="{percent}">"{percent}%"</option> }
       </select>
     </label>
