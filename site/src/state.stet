@@ -1,8 +1,8 @@
-// Ties the stages together. Everything here follows from the entries, and none of it is saved.
+// Ties the stages together. They are worked out afresh from the entries, and none is saved.
 import locale
 import time
 import ./rules/doubts
-import ./rules/estate
+import ./rules/estate { reconstruct }
 import ./rules/harvests
 import ./rules/history
 import ./rules/kinship { Kinship }
@@ -20,12 +20,12 @@ pub live tolerance = entries.records.tolerance
 
 pub live notebook = notes.read(@notes_text, @mark)
 pub live logbook = harvests.read(@harvests_text, @mark)
-pub live farm = estate.reconstruct(@notebook.notes, @tolerance)
-pub live kin = Kinship(@farm.land)
-pub live reused_numbers = @kin.reused_numbers(@farm.land)
+pub live estate = reconstruct(@notebook.notes, @tolerance)
+pub live kin = Kinship(@estate.land)
+pub live reused_numbers = @kin.reused_numbers(@estate.land)
 
-pub live note_problems: List<Problem> = if @farm.refused is some(refused) {
-  (@notebook.problems + doubts.explain(refused, @farm.land, @mark)).sorted_by(it => it.line)
+pub live note_problems: List<Problem> = if @estate.refused is some(refused) {
+  (@notebook.problems + doubts.explain(refused, @estate.land, @mark)).sorted_by(it => it.line)
 } else {
   @notebook.problems
 }
@@ -34,14 +34,14 @@ pub live note_problems: List<Problem> = if @farm.refused is some(refused) {
 pub live is_settled = @note_problems.is_empty()
 
 pub live by_season = if @is_settled {
-  seasons.convert(@farm.land, @logbook.harvests, @first_month)
+  seasons.convert(@estate.land, @logbook.harvests, @first_month)
 } else {
   Map<Int, Season>()
 }
 
 pub live years = @by_season.keys().sorted()
 pub live held_back_count = @by_season.values().sum(season => season.held_back.size)
-pub live fields = history.of_fields(@farm, @by_season)
+pub live fields = history.of_fields(@estate, @by_season)
 
 fn local_day() -> time.Date { locale.local_date(Clock.now()) else time.date(Clock.now()) }
 
@@ -56,8 +56,10 @@ task follow_calendar {
   }
 }
 
-pub live note_doubts = doubts.about_notes(@farm, @today, @mark)
-pub live harvest_doubts = doubts.about_harvests(@farm, @logbook.harvests, @by_season, @today, @mark)
+pub live note_doubts = doubts.about_notes(@estate, @today, @mark)
+
+pub live harvest_doubts =
+  doubts.about_harvests(@estate, @logbook.harvests, @by_season, @today, @mark)
 
 // Whether fewer lines would be unreadable with the other decimal mark.
 pub live suits_other_mark = @unreadable_count > 0

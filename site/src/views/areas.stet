@@ -16,7 +16,7 @@ pub view AreasStage() {
 }
 
 view Balance() {
-  balance = state.farm.area_balance()
+  balance = state.estate.area_balance()
 
   <section class="sheet">
     <h2>"From the first surveys to today"</h2>
@@ -67,9 +67,9 @@ fn row_for(step: Step) -> Row {
 }
 
 view Steps() {
-  live rows = state.farm.steps.map(step => row_for(step))
+  live rows = state.estate.steps.map(step => row_for(step))
   live differences =
-    Map.of(state.farm.steps, step => (step.note.line, step.differences(state.farm.land)))
+    Map.of(state.estate.steps, step => (step.note.line, step.differences(state.estate.land)))
   live columns = [
     data_table.column("day", "Date", cell_class: "card-top"),
     data_table.column("note", "Note", cell_class: "wrap", also_shows: ["remark"]),

@@ -32,7 +32,7 @@ view Balances() {
   live rows =
     state.years.map(year => Row { year, season: shown.season(year), recorded: recorded_in(year) })
   live balances =
-    Map.of(state.years, year => (year, state.by_season[year].balance(state.farm.land)))
+    Map.of(state.years, year => (year, state.by_season[year].balance(state.estate.land)))
   live columns = [
     data_table.column("season", "Season"),
     data_table.column("mix", "Shares", has_data: false),

@@ -10,7 +10,9 @@ pub view FieldCard(field: Field) {
   <section class="sheet card-of-field" aria-label="Field {field.number}">
     <h2>
       "Field {field.number} "
-      <small>"{shown.hectares(field.area)} since {state.farm.land.plots[field.plot].since}"</small>
+      <small>
+        "{shown.hectares(field.area)} since {state.estate.land.plots[field.plot].since}"
+      </small>
     </h2>
     if field.figures.is_empty() {
       <p class="muted">"No harvest has been recorded on this ground."</p>

@@ -26,7 +26,7 @@ pub view HistoryStage() {
 
 fn download() {
   text = sheet.write(
-    state.farm.land, state.by_season, state.fields, state.logbook.problems, state.first_month,
+    state.estate.land, state.by_season, state.fields, state.logbook.problems, state.first_month,
     state.mark,
   )
   text_files.download(text, "harvest-history.csv")

@@ -57,7 +57,7 @@ view Destinations(portions: [Portion]) {
   <span class="destinations">
     if portions.is_empty() { <span class="warning">"No field had that number"</span> }
     for portion in portions.sorted_by(it => -it.kilos) key portion.plot {
-      plot = state.farm.land.plots.get(portion.plot) else continue
+      plot = state.estate.land.plots.get(portion.plot) else continue
       <span class="destination">
         <b>{plot.number else "Retired"}</b>
         " "

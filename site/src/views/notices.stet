@@ -29,7 +29,7 @@ pub view WhenConverted(children: view()) {
       "No field gets {state.held_back_count.with_noun("harvest", "harvests")} whose number wasn't in use on the day."
     </Notice>
   }
-  if state.farm.steps.is_empty() {
+  if state.estate.steps.is_empty() {
     <NoFields/>
   } else if state.years.is_empty() {
     <Notice tone="primary">"There are no harvests to carry yet."</Notice>
@@ -44,10 +44,10 @@ pub view WhenSurveyed(children: view()) {
     <Notice tone="danger">
       "This is incomplete until the notes are mended. Line {problem.line}: {problem.message}"
     </Notice>
-  } else if state.farm.steps.is_empty() {
+  } else if state.estate.steps.is_empty() {
     <NoFields/>
   }
-  if not state.farm.steps.is_empty() { children() }
+  if not state.estate.steps.is_empty() { children() }
 }
 
 view NoFields() {

@@ -21,7 +21,7 @@ live room = F64((@window_width - 60).clamp(300, 1140))
 
 // If a plot is `picked`, the ground that it shares nothing with is faded.
 pub view RiverChart(label: Str, plots: List<Size>, picked: Size? = none, on.pick: Size) {
-  live layout = river.lay_out(state.farm, state.kin, plots, @room)
+  live layout = river.lay_out(state.estate, state.kin, plots, @room)
   live related = Set.of(relatives_of(picked) else plots)
 
   width = @layout.width()
@@ -73,7 +73,7 @@ view Days(layout: River) {
 
 // A click is a shortcut. The keyboard picks a plot by its number and a date.
 view PlotBand(layout: River, band: Band, is_faded: Bool, is_picked: Bool, on.pick) {
-  plot = state.farm.land.plots.get(band.plot) else return
+  plot = state.estate.land.plots.get(band.plot) else return
 
   <g
     class="band ground-{colour_of(band.plot)}"

@@ -48,7 +48,7 @@ table icon_for(health: Health) -> icons.Drawing {
 
 fn status_of(stage: Stage) -> Status {
   if stage == :records { return records_status() }
-  if not state.is_settled or state.farm.steps.is_empty() {
+  if not state.is_settled or state.estate.steps.is_empty() {
     return Status { health: :waiting, text: "Waiting for the notes" }
   }
 
@@ -63,7 +63,7 @@ fn status_of(stage: Stage) -> Status {
 fn good(text: Str) -> Status { Status { health: :good, text } }
 
 fn areas_status() -> Status {
-  differences = state.farm.steps.sum(step => step.differences(state.farm.land).size)
+  differences = state.estate.steps.sum(step => step.differences(state.estate.land).size)
   if differences == 0 { return good("Every hectare agrees") }
   good(differences.with_noun("survey difference", "survey differences"))
 }
@@ -95,7 +95,7 @@ fn records_status() -> Status {
   notes = state.notebook.notes.size.with_noun("note", "notes")
   harvests = state.logbook.harvests.size.with_noun("harvest", "harvests")
   Status {
-    health: if state.farm.steps.is_empty() { :waiting } else { :good },
+    health: if state.estate.steps.is_empty() { :waiting } else { :good },
     text: "{notes}, {harvests}",
   }
 }

@@ -16,28 +16,28 @@ const max_legible_plots = 80
 
 pub view SuccessionStage() {
   // Positions shift when another tab edits the records, so what was picked starts over.
-  <WhenSurveyed><Explorer key="{state.farm.steps.size} {state.notes_text}"/></WhenSurveyed>
+  <WhenSurveyed><Explorer key="{state.estate.steps.size} {state.notes_text}"/></WhenSurveyed>
 }
 
 // The most reused number makes the best first question.
 fn first_pick() -> Size {
   number = state.reused_numbers.first() else return 0
-  state.farm.land.plots_numbered(number)[0]
+  state.estate.land.plots_numbered(number)[0]
 }
 
 view Explorer() {
-  var typed = state.farm.land.plots[first_pick()].number else ""
-  var day: Date? = state.farm.land.plots[first_pick()].since
+  var typed = state.estate.land.plots[first_pick()].number else ""
+  var day: Date? = state.estate.land.plots[first_pick()].since
   var clicked: Size? = none
-  var is_narrowed = state.farm.land.plots.size > max_legible_plots
+  var is_narrowed = state.estate.land.plots.size > max_legible_plots
 
   live number = field_number.read(@typed.trim())
   live picked = @clicked else look_up(@number, @day)
 
   fn pick(plot: Size) {
     @clicked = plot
-    @typed = state.farm.land.plots[plot].number else ""
-    @day = state.farm.land.plots[plot].since
+    @typed = state.estate.land.plots[plot].number else ""
+    @day = state.estate.land.plots[plot].since
   }
 
   <section class="sheet lookup">
@@ -55,7 +55,7 @@ view Explorer() {
       if @picked is some(plot) {
         <Story at={plot}/>
       } else if @number is some(known) and @day is some(date) {
-        <p>"{doubts.absence(state.farm.land, known, date)}."</p>
+        <p>"{doubts.absence(state.estate.land, known, date)}."</p>
       } else {
         <p class="muted">"Give a field's number and a date."</p>
       }
@@ -87,17 +87,17 @@ fn plots_to_draw(picked: Size?, is_narrowed: Bool) -> List<Size>? {
   if is_narrowed {
     state.kin.close_relatives(try picked)
   } else {
-    state.farm.land.plots_where(_ => true)
+    state.estate.land.plots_where(_ => true)
   }
 }
 
-fn look_up(number: Text?, day: Date?) -> Size? { state.farm.land.plot_on(try number, try day) }
+fn look_up(number: Text?, day: Date?) -> Size? { state.estate.land.plot_on(try number, try day) }
 
 view Holders(number: Str, picked: Size?, on.pick: Size) {
   <div class="holders" role="group" aria-label="Every field {number}">
-    for at in state.farm.land.plots_numbered(number) {
+    for at in state.estate.land.plots_numbered(number) {
       <button class="small" aria-pressed={at == picked} on.click={on.pick(at)}>
-        {lifetime(state.farm.land.plots[at])}
+        {lifetime(state.estate.land.plots[at])}
       </button>
     }
   </div>
@@ -108,7 +108,7 @@ fn lifetime(plot: Plot) -> Text {
 }
 
 view Story(at: Size) {
-  plot = state.farm.land.plots.get(at) else return
+  plot = state.estate.land.plots.get(at) else return
 
   <h2>"{name_of(plot)} " <small>{shown.hectares(plot.area)}</small></h2>
   <dl class="story">
@@ -126,7 +126,7 @@ fn name_of(plot: Plot) -> Text {
 
 // The note that drew a plot.
 view Event(plot: Size) {
-  note = state.farm.origin_of(plot).note
+  note = state.estate.origin_of(plot).note
 
   <div>
     <dt>"{note.day}"</dt>
@@ -140,12 +140,12 @@ view Event(plot: Size) {
 
 // Square metres are carried forward just as kilograms are.
 fn whereabouts(at: Size) -> Text {
-  area = state.farm.land.plots[at].area
-  carried = carrying.carry(state.farm.land, at, area)
+  area = state.estate.land.plots[at].area
+  carried = carrying.carry(state.estate.land, at, area)
   about = if carried.is_estimate { "≈" } else { "" }
   figures.listed(carried.shares.keys().sorted_by(plot => -carried.shares[plot]).map(plot => {
     part = shown.percent(F64(carried.shares[plot]) / F64(area))
-    place = state.farm.land.plots[plot].number.map(number => "in field {number}") else "retired"
+    place = state.estate.land.plots[plot].number.map(number => "in field {number}") else "retired"
     "{about}{part} {place}"
   }))
 }
