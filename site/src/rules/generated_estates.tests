@@ -6,13 +6,13 @@ import time { Date, Month }
 import ./doubts
 import ./estate { Estate }
 import ./figures { DecimalMark }
+import ./full_csv
 import ./harvests { Harvest }
 import ./helpers { date, estate_from, harvests_from }
 import ./history
 import ./seasons { Season, Weight }
-import ./sheet
 import ./tolerance { Tolerance }
-import ./yield_sheet
+import ./yields_csv
 
 // `coverage` is the part of the ground that has a record. The page rounds each of the `cuts` at
 // each split and the model doesn't, so they may be `rounding` kilograms apart.
@@ -409,7 +409,7 @@ test "just the harvests after today are said to be still to come, once each" (st
     == records.filter(it => it.day.day_number() > today.day_number()).map(it => it.line)
 }
 
-// Retired land and held-back harvests have no area in the sheet.
+// Retired land and held-back harvests have no area in the full CSV.
 data Row { name: Text, heap: Heap, area: Int? = none }
 
 fn Farm.rows_in(self, year: Int) -> List<Row> {
@@ -463,11 +463,11 @@ fn Farm.label_of(self, year: Int) -> Text {
   if @first_month == 1 { "{year}" } else { "{as_text}{year}/{"{year + 1}"[2..]}" }
 }
 
-test "the sheet has the model's rows and marks, and adds up" (story: Story, mark: DecimalMark) {
+test "the full CSV has the model's rows and marks, and adds up" (story: Story, mark: DecimalMark) {
   farm = story.lived()
   (found, by_season) = farm.converted()
   fields = history.of_fields(found, by_season)
-  text = sheet.write(found.land, by_season, fields, [], farm.first_month, mark)
+  text = full_csv.write(found.land, by_season, fields, [], farm.first_month, mark)
   lines = csv.rows(text, if mark == :comma { ';' } else { ',' })
   expect lines[0].join(" ")
     == "season field total_t measured_t apportioned_t is_estimate area_ha recorded_ha yield_t_per_ha"
@@ -516,7 +516,7 @@ test "the yields are the model's, with its means and marks" (story: Story, mark:
   farm = story.lived()
   (found, by_season) = farm.converted()
   years = farm.recorded.keys().sorted()
-  text = yield_sheet.write(years, history.of_fields(found, by_season), [], farm.first_month, mark)
+  text = yields_csv.write(years, history.of_fields(found, by_season), [], farm.first_month, mark)
   lines = csv.rows(text, if mark == :comma { ';' } else { ',' })
   labels = years.map(year => farm.label_of(year))
   var headings = "field area_ha {labels.join(" ")} mean_t_per_ha"
@@ -551,8 +551,9 @@ test "the two files have the very same yields" (story: Story, mark: DecimalMark)
   (found, by_season) = farm.converted()
   (years, fields) = (by_season.keys().sorted(), history.of_fields(found, by_season))
   separator: csv.Separator = if mark == :comma { ';' } else { ',' }
-  full = csv.rows(sheet.write(found.land, by_season, fields, [], farm.first_month, mark), separator)
-  yields = csv.rows(yield_sheet.write(years, fields, [], farm.first_month, mark), separator)
+  full =
+    csv.rows(full_csv.write(found.land, by_season, fields, [], farm.first_month, mark), separator)
+  yields = csv.rows(yields_csv.write(years, fields, [], farm.first_month, mark), separator)
 
   // This undoes the pivot, leaving out the empty cells.
   var unfolded = List<(Text, Text, Text)>()

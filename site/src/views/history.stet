@@ -1,15 +1,15 @@
 // The last stage, which compares today's fields across the seasons.
 import icons { Icon }
+import ../rules/full_csv
 import ../rules/history { Field }
-import ../rules/sheet
-import ../rules/yield_sheet
+import ../rules/yields_csv
 import ../state
 import ./field_card { FieldCard }
 import ./history_table { HistoryTable, Measure }
+import ./notices { WhenConverted }
 import ./river { RiverChart }
 import ./selection
 import ./shown
-import ./notices { WhenConverted }
 import ./text_files
 
 var measure = Measure.yield
@@ -25,7 +25,7 @@ pub view HistoryStage() {
 }
 
 fn download() {
-  text = sheet.write(
+  text = full_csv.write(
     state.estate.land, state.by_season, state.fields, state.logbook.problems, state.first_month,
     state.mark,
   )
@@ -33,7 +33,7 @@ fn download() {
 }
 
 fn download_yields() {
-  text = yield_sheet.write(
+  text = yields_csv.write(
     state.years, state.fields, state.logbook.problems, state.first_month, state.mark,
   )
   text_files.download(text, "harvest-yields.csv")

@@ -1,6 +1,6 @@
 import ./helpers { estate_from, harvests_from }
 
-fn sheet_with(mark: DecimalMark) -> List<Text> {
+fn lines_with(mark: DecimalMark) -> List<Text> {
   estate = estate_from([
     "2019-01-01 survey 1.5 at 100 ha",
     "2020-01-01 retire 25 ha from 1.5",
@@ -12,8 +12,8 @@ fn sheet_with(mark: DecimalMark) -> List<Text> {
   text.lines()[1..].map(line => Text(line))
 }
 
-test "the sheet has every kilogram, and says which figures are estimates" {
-  expect sheet_with(:point).map(line => csv.rows(line, ',')[0].join(",")) == [
+test "the full CSV has every kilogram, and says which figures are estimates" {
+  expect lines_with(:point).map(line => csv.rows(line, ',')[0].join(",")) == [
     "2019/20,'1.5,6000.003,0.000,6000.003,yes,80.0000,75.0000,80.00",
     "2019/20,retired land,2000.001,0.000,2000.001,yes,,,",
     "2019/20,held back,7.000,7.000,0.000,no,,,",
@@ -22,7 +22,7 @@ test "the sheet has every kilogram, and says which figures are estimates" {
 }
 
 test "decimal commas go in the figures, but not in a field's number" {
-  expect csv.rows(sheet_with(:comma)[0], ';')[0]
+  expect csv.rows(lines_with(:comma)[0], ';')[0]
     == ["2019/20", "'1.5", "6000,003", "0,000", "6000,003", "yes", "80,0000", "75,0000", "80,00"]
 }
 

@@ -3,10 +3,10 @@ import decimal
 import time { Month }
 import ./estate { Estate }
 import ./figures { DecimalMark }
+import ./full_csv { byte_order_mark, estimate_cell, season_format, unreadable_row, writer_for }
 import ./history { Field }
 import ./reading { Problem }
 import ./seasons { Season }
-import ./sheet { byte_order_mark, estimate_cell, season_format, unreadable_row, writer_for }
 
 pub fn write(
   years: [Int],

@@ -28,19 +28,19 @@ pub fn write(
   first_month: Month,
   mark: DecimalMark,
 ) -> Text {
-  var sheet = writer_for(mark, [season_format(by_season.keys()), :words])
-  sheet.write_row(headings)
-  for problem in unreadable { sheet.write_row(unreadable_row(problem, headings)) }
+  var writer = writer_for(mark, [season_format(by_season.keys()), :words])
+  writer.write_row(headings)
+  for problem in unreadable { writer.write_row(unreadable_row(problem, headings)) }
 
   for year in by_season.keys().sorted() {
     for row in rows_for(land, year, by_season[year], fields) {
       names: List<Text> = [seasons.label(year, first_month), row.name]
       cells = cells_for(row.weight) + row.areas
-      sheet.write_row(names + cells.map(cell => cell.replace(".", mark.symbol)))
+      writer.write_row(names + cells.map(cell => cell.replace(".", mark.symbol)))
     }
   }
 
-  "{byte_order_mark}{sheet.take_text()}"
+  "{byte_order_mark}{writer.take_text()}"
 }
 
 // A spreadsheet that has decimal commas expects semicolons between its cells.
@@ -99,7 +99,7 @@ fn rows_for(land: Succession, year: Int, season: Season, fields: [Field]) -> Lis
     }
   }
 
-  // A field's row has the very yield that yield_sheet.stet claims to write.
+  // A field's row has the very yield that yields_csv.stet claims to write.
   claim every field in fields {
     if field.figures.get(year) is some(figure) {
       any row in result {

@@ -1,6 +1,6 @@
 import csv
-import ./helpers { estate_from, harvests_from }
 import ./harvests
+import ./helpers { estate_from, harvests_from }
 
 const survey = "2019-01-01 survey 1 at 10 ha"
 
