@@ -1,9 +1,12 @@
 // Writes the history as a CSV file. Retired land and held-back harvests have rows too, so that each
 // season adds up to what was recorded. A line that can't be read is in no season, so it's named
 // first.
-import csv
 import decimal
 import time { Month }
+import ./csv_style {
+  area_cell, byte_order_mark, estimate_cell, figure_cell, season_format, unreadable_row, writer_for,
+  yield_cell,
+}
 import ./estate { Estate }
 import ./figures { DecimalMark }
 import ./harvests { Harvest }
@@ -16,9 +19,6 @@ const headings: List<Text> = [
   "season", "field", "total_t", "measured_t", "apportioned_t", "is_estimate", "area_ha",
   "recorded_ha", "yield_t_per_ha",
 ]
-
-// Without this mark, Excel misreads the file's encoding.
-pub const byte_order_mark = "\u{feff}"
 
 pub fn write(
   land: Succession,
@@ -33,43 +33,34 @@ pub fn write(
   for problem in unreadable { writer.write_row(unreadable_row(problem, headings)) }
 
   for year in by_season.keys().sorted() {
-    for row in rows_for(land, year, by_season[year], fields) {
-      names: List<Text> = [seasons.label(year, first_month), row.name]
-      cells = cells_for(row.weight) + row.areas
-      writer.write_row(names + cells.map(cell => cell.replace(".", mark.symbol)))
+    for row in rows_for(land, year, by_season[year], fields, mark) {
+      writer.write_row(cells_for(seasons.label(year, first_month), row, mark))
     }
   }
 
   "{byte_order_mark}{writer.take_text()}"
 }
 
-// A spreadsheet that has decimal commas expects semicolons between its cells.
-pub fn writer_for(mark: DecimalMark, take formats: List<csv.ColumnFormat>) -> csv.Writer {
-  csv.Writer.for_people(if mark == :comma { ';' } else { ',' }, columns: formats)
-}
-
-// Unless they're marked as words, a spreadsheet takes field 3-07 or season 2011/12 for a date.
-pub fn season_format(years: [Int]) -> csv.ColumnFormat {
-  if years.any(year => 1 <= (year + 1) % 100 <= 12) { :words } else { :general }
-}
-
-pub fn unreadable_row(problem: Problem, columns: [Text]) -> List<Text> {
-  columns.map(it => if it == "field" { "unreadable line {problem.line}" } else { "" })
-}
-
-data Row { name: Text, weight: Weight, areas: List<Text> = ["", "", ""] }
+// Only a field has the last three cells.
+data Row { name: Text, weight: Weight, area: Text = "", recorded_area: Text = "", yield: Text = "" }
 
 spec fn kilos_in_rows(rows: [Row]) -> Int {
   rows.sum(row => row.weight.measured + row.weight.apportioned)
 }
 
 // Through all the stages together, a season's rows have exactly the kilograms that were recorded.
-pub proof fn rows_add_up(estate: Estate, harvests: [Harvest], first_month: Month, year: Int) {
+pub proof fn rows_add_up(
+  estate: Estate,
+  harvests: [Harvest],
+  first_month: Month,
+  year: Int,
+  mark: DecimalMark,
+) {
   claim if seasons.convert(estate.land, harvests, first_month) returns by_season {
     if history.of_fields(estate, by_season) returns fields {
       recorded = seasons.recorded(harvests, year, first_month)
       if by_season.get(year) is some(season) {
-        if rows_for(estate.land, year, season, fields) returns rows {
+        if rows_for(estate.land, year, season, fields, mark) returns rows {
           kilos_in_rows(rows) == recorded
         }
       } else {
@@ -79,7 +70,13 @@ pub proof fn rows_add_up(estate: Estate, harvests: [Harvest], first_month: Month
   }
 }
 
-fn rows_for(land: Succession, year: Int, season: Season, fields: [Field]) -> List<Row> {
+fn rows_for(
+  land: Succession,
+  year: Int,
+  season: Season,
+  fields: [Field],
+  mark: DecimalMark,
+) -> List<Row> {
   claim if is_sound(land, season) and adds_up(fields, land, year, season) {
     kilos_in_rows(result) == kilos_in(season)
   }
@@ -103,7 +100,8 @@ fn rows_for(land: Succession, year: Int, season: Season, fields: [Field]) -> Lis
   claim every field in fields {
     if field.figures.get(year) is some(figure) {
       any row in result {
-        row.name == field.number and row.areas.get(2) == field.yield_of(figure).to_fixed(2)
+        row.name == field.number
+          and row.yield == field.yield_of(figure).to_fixed(2).replace(".", mark.symbol)
       }
     }
   }
@@ -113,7 +111,7 @@ fn rows_for(land: Succession, year: Int, season: Season, fields: [Field]) -> Lis
     invariant kilos_in_rows(rows) == fields[..at].sum(it => kilos_of(it, year))
 
     figure = field.figures.get(year) else continue
-    rows.push(Row { name: field.number, weight: figure.weight, areas: areas_of(field, figure) })
+    rows.push(row_for(field, figure, mark))
   }
 
   balance = season.balance(land)
@@ -129,23 +127,30 @@ fn rows_for(land: Succession, year: Int, season: Season, fields: [Field]) -> Lis
   rows
 }
 
-fn areas_of(field: Field, figure: Figure) -> List<Text> {
+fn row_for(field: Field, figure: Figure, mark: DecimalMark) -> Row {
+  recorded_hectares = F64(field.area) * figure.coverage / 10_000.0
+  Row {
+    name: field.number,
+    weight: figure.weight,
+    area: area_cell(field.area, mark),
+    recorded_area: figure_cell(recorded_hectares.to_fixed(4), mark),
+    yield: yield_cell(field.yield_of(figure), mark),
+  }
+}
+
+// In the order of the headings.
+fn cells_for(season: Str, row: Row, mark: DecimalMark) -> List<Text> {
   [
-    decimal.text(field.area, 4),
-    (F64(field.area) * figure.coverage / 10_000.0).to_fixed(4),
-    field.yield_of(figure).to_fixed(2),
+    season,
+    row.name,
+    tonnes_cell(row.weight.total(), mark),
+    tonnes_cell(row.weight.measured, mark),
+    tonnes_cell(row.weight.apportioned, mark),
+    estimate_cell(row.weight),
+    row.area,
+    row.recorded_area,
+    row.yield,
   ]
 }
 
-fn cells_for(weight: Weight) -> List<Text> {
-  [
-    decimal.text(weight.total(), 3),
-    decimal.text(weight.measured, 3),
-    decimal.text(weight.apportioned, 3),
-    estimate_cell(weight),
-  ]
-}
-
-pub fn estimate_cell(weight: Weight) -> Text {
-  if weight.is_estimate { "yes" } else { "no" }
-}
+fn tonnes_cell(kilos: Int, mark: DecimalMark) -> Text { figure_cell(decimal.text(kilos, 3), mark) }

@@ -1,3 +1,4 @@
+import csv
 import ./helpers { estate_from, harvests_from }
 
 fn lines_with(mark: DecimalMark) -> List<Text> {

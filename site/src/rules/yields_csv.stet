@@ -1,9 +1,10 @@
 // Writes the yields as a CSV file that's laid out as History is, with a row for each field.
-import decimal
 import time { Month }
+import ./csv_style {
+  area_cell, byte_order_mark, estimate_cell, season_format, unreadable_row, writer_for, yield_cell,
+}
 import ./estate { Estate }
 import ./figures { DecimalMark }
-import ./full_csv { byte_order_mark, estimate_cell, season_format, unreadable_row, writer_for }
 import ./history { Field }
 import ./reading { Problem }
 import ./seasons { Season }
@@ -131,7 +132,7 @@ fn rows_for(years: [Int], fields: [Field], mark: DecimalMark) -> List<List<Text>
 }
 
 fn figures_of(field: Field, years: [Int], mark: DecimalMark) -> List<Text> {
-  var cells: List<Text> = [field.number, decimal.text(field.area, 4).replace(".", mark.symbol)]
+  var cells: List<Text> = [field.number, area_cell(field.area, mark)]
   for year in years {
     cells.push(
       if field.figures.get(year) is some(figure) {
@@ -145,8 +146,6 @@ fn figures_of(field: Field, years: [Int], mark: DecimalMark) -> List<Text> {
   cells.push(if field.mean_yield() is some(mean) { yield_cell(mean, mark) } else { "" })
   cells
 }
-
-fn yield_cell(yield: F64, mark: DecimalMark) -> Text { yield.to_fixed(2).replace(".", mark.symbol) }
 
 fn marks_of(field: Field, years: [Int]) -> List<Text> {
   var cells = List<Text>()
