@@ -25,9 +25,16 @@ pub fn percent(part: F64) -> Text {
 
 pub fn season(year: Int) -> Text { seasons.label(year, state.first_month) }
 
-// Every figure that may have passed through a split is drawn by this view.
+// Every ≈ before a figure comes from here. This is for a figure within a sentence.
+pub fn marked(text: Str, is_estimate: Bool) -> Text {
+  if is_estimate { "≈{text}" } else { text }
+}
+
+// A figure that stands by itself also has an estimate's style.
 pub view Marked(text: Str, is_estimate: Bool) {
-  if is_estimate { <span class="estimate">"≈{text}"</span> } else { {text} }
+  written = marked(text, is_estimate)
+
+  if is_estimate { <span class="estimate">{written}</span> } else { {written} }
 }
 
 pub view Tonnes(weight: Weight) {

@@ -142,10 +142,9 @@ view Event(plot: Size) {
 fn whereabouts(at: Size) -> Text {
   area = state.estate.land.plots[at].area
   carried = carrying.carry(state.estate.land, at, area)
-  about = if carried.is_estimate { "≈" } else { "" }
   figures.listed(carried.shares.keys().sorted_by(plot => -carried.shares[plot]).map(plot => {
     part = shown.percent(F64(carried.shares[plot]) / F64(area))
     place = state.estate.land.plots[plot].number.map(number => "in field {number}") else "retired"
-    "{about}{part} {place}"
+    "{shown.marked(part, carried.is_estimate)} {place}"
   }))
 }
