@@ -23,12 +23,38 @@ pub fn cells_of(line: Str) -> Cells {
 pub fn separator_in(line: Str) -> csv.Separator? {
   if line.has('\t') { return '\t' }
   if line.has(';') { return ';' }
-  (before, after) = line.cut(',')
+  (before, some(after)) = line.cut(',') else return none
+  if starts_with_spaced_row(line, before, after) { none } else { ',' }
+}
+
+// Whether a whole row, with spaces between its cells, comes `before` the line's first comma, as in
+// "01/06/2019 12 3,850".
+fn starts_with_spaced_row(line: Str, before: Str, after: Str) -> Bool {
+  // What's quoted is one cell, however many spaces it has.
+  if before.has('"') { return false }
+
+  // The date may come after the comma, as in "12 7 3,850 01/06/2019".
   starts_like_row = has_date(before) or (is_figure(before) and has_date(line))
-  rest = after else return none
+
+  // More than three words are a row that's too wide, as in "01/06/2019 12 420 138,5". But if a date
+  // comes later they're one cell, as in "burnt on 30/05/2019 at night,01/06/2019,12,7".
   count = before.words().list().size
-  has_whole_row = count == 3 or (count > 3 and not has_date(rest))
-  if starts_like_row and has_whole_row and not before.has('"') { none } else { ',' }
+  starts_like_row and (count == 3 or (count > 3 and not has_date(after)))
+}
+
+test "a comma is part of a figure if a row with spaces comes before it" {
+  line = each("01/06/2019 12 3,850", "12 7 3,850 01/06/2019", "01/06/2019 12 420 138,5")
+  expect separator_in(line) is none
+}
+
+test "any other comma is the separator" {
+  line = each(
+    "01/06/2019, 12, 3850",
+    "wet and late,01/06/2019,12,7",
+    `"burnt on 30/05/2019",01/06/2019,12,7`,
+    "burnt on 30/05/2019 at night,01/06/2019,12,7",
+  )
+  expect separator_in(line) == ','
 }
 
 // Even 31/02/21 marks its line as a row.

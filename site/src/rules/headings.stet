@@ -93,12 +93,29 @@ fn date_parts_in(word: Str) -> Text {
     "day" | "dia" => "d"
     "month" | "mes" => "m"
     "year" | "ano" => "y"
-    else => {
-      letters = word.replace("a", "y")
-      if harmless_words.has(word) or not letters.bytes.all(c => c is 'd' | 'm' | 'y') { return "" }
-      Set.of(letters.bytes).keys().utf8_lossy()
-    }
+    else => date_parts_in_pattern(word)
   }
+}
+
+// Returns "mdy" for "mmddaa", and nothing for a word that isn't such a pattern.
+fn date_parts_in_pattern(word: Str) -> Text {
+  // The "da" in "Data da colheita" isn't a day and a year.
+  if harmless_words.has(word) { return "" }
+
+  var parts = ""
+  for letter in word.bytes {
+    part = match letter {
+      'd' => "d"
+      'm' => "m"
+      'y' | 'a' => "y"  // In Portuguese, the year is "ano".
+      else => return ""
+    }
+
+    // A part has a letter for each of its digits, but only counts once.
+    if not parts.contains(part) { parts.add(part) }
+  }
+
+  parts
 }
 
 pub fn read_heading(cells: [Text]) -> Columns? {

@@ -8,14 +8,19 @@ const spacing = ascii_set(" \t():;+")
 const filler: List<Text> = ["field", "fields", "talhao", "talhoes"]
 const hectares: List<Text> = ["ha", "hectare", "hectares"]
 
-// A comma right before a word usually belongs to a list, but it may be an area's decimal mark.
+// The commas round a word are dropped, since they usually belong to a list, as in "merge 7 ,8". But
+// the one in ",25 ha" may be a decimal mark. Only `area` can tell, so the word remembers it.
 data Word { text: Text, has_comma_before: Bool = false }
 
 pub type Words { rest: Deque<Word>, mark: DecimalMark }
 
 pub fn Words.new(line: Str, mark: DecimalMark) -> Words {
+  // A comma inside a word stays there, since it may be in a figure such as 12,5. One right after
+  // "ha" can only end an item of a list, as in "3 20 ha,4 30 ha", so it's taken for a space.
+  spaced = line.replace("\u{a0}", " ").replace("ha,", "ha ")
+
   var rest = Deque<Word>()
-  for piece in line.replace("\u{a0}", " ").replace("ha,", "ha ").split_in(spacing) {
+  for piece in spaced.split_in(spacing) {
     // Before a comma, E can't be "and", so it's a letter that has come away from a number.
     word = if piece.equals_no_case_ascii("e,") { piece } else { piece.trim_chars(ascii_set(",")) }
     if word.is_empty() or filler.has(text_search.fold(word)) { continue }
@@ -54,6 +59,8 @@ pub fn Words.is_at_area(self) -> Bool {
 
 pub fn Words.area(edit self) -> Area {
   if not @is_at_area() { fail reading.expected("an area such as 30 ha", @next()) }
+
+  // Without its comma, ",25 ha" would be read as 25 ha. With it, it's refused.
   figure = if @rest[0].has_comma_before { ",{@next()}" } else { @next() }
   _ = @next()
   amount = reading.amount(figure, :hectares, @mark)
