@@ -1,5 +1,5 @@
 import test_tabs { BrowserTab, css, open_tab }
-import ./views/helpers { go_to, open_records, open_with, rows_of, status_of }
+import ./views/helpers { go_to, history_in, open_records, open_with, rows_of, status_of }
 
 with test_tabs
 
@@ -15,6 +15,31 @@ test "an agronomist clears the example, enters an estate and reads its history" 
   go_to(tab, "history")
   expect rows_of(tab, ".history")
     == ["1 | 7.5 | ≈80.0 | 60.0 | ≈70.0", "2 | 2.5 | ≈80.0 | – | ≈80.0"]
+}
+
+test "the example in README.md runs as shown" {
+  notes = """
+    2019-01-15 survey 12 at 60 ha
+    2019-01-15 survey 14 at 40 ha
+    2020-02-20 split 12 into 12A 40 ha, 12B 20 ha
+    2021-02-10 merge 12B, 14 into 12
+    """
+  harvests = """
+    date;field;tonnes
+    2019-06-02;12;4800
+    2019-07-10;14;2600
+    2020-06-15;12A;3000
+    2020-07-20;14;2400
+    2021-08-14;12;5400
+    """
+  tab = open_tab("/")
+  tab.click("Enter your own")
+  tab.paste("Field notes", notes)
+  tab.paste("Harvests", harvests)
+  expect status_of(tab, "records") == "4 notes, 5 harvests"
+  expect history_in(tab)
+    == ["12 | 60 | ≈70.0 | 60.0* | 90.0 | ≈75.0", "12A | 40 | ≈80.0 | 75.0 | – | ≈77.5"]
+  expect tab.texts(css(".history th")) == ["Field", "ha", "2019/20", "2020/21", "2021/22", "Mean"]
 }
 
 test "one's own records are only discarded after a question" {
