@@ -1,4 +1,4 @@
-// Judges whether a line's count of cells leaves its columns in doubt, by the rules in README.md.
+// Judges whether a line's count of cells leaves its columns in doubt, by README.md's three rules.
 import ./cells { Cells }
 import ./headings { Columns, Heading }
 import ./reading { Line, Unreadable }
@@ -9,18 +9,20 @@ pub type Miscount = wrong(Unreadable) | suspect(Unreadable)
 
 // The first rule that a row breaks gives its message.
 pub fn miscount_in(line: Line, cells: Cells, heading: Heading) -> Miscount? {
-  // Between spaces, a line has just three cells.
+  // Rule 1: between spaces, a line has just three cells.
   if not_three_between_spaces(cells) is some(fault) { return :wrong(fault) }
 
-  // A row has as many cells as its heading. The exception is a sheet that starts with the date, the
-  // field and the weight, where it may have more or fewer unless that suggests a slip.
+  // Rule 2: a row has as many cells as its heading.
   :known(columns, headings_separator) = heading else return none
   if cells.texts.size != columns.count {
     if not columns.come_first() { return :wrong(unlike_heading(line, cells, columns)) }
+
+    // Rule 3: if the date, the field and the weight come first, it needn't, unless there's a slip.
     if slip_in_short_or_long_row(cells, columns) is some(miscount) { return miscount }
   }
 
-  // A row with commas under a heading that has none was typed, so it won't have quoted 3,850.
+  // The rest of rule 2. A row with commas under a heading that has none was typed, so it won't have
+  // quoted 3,850.
   is_typed = cells.separator == ',' and headings_separator != ','
   if is_typed and cells.texts.count(cell => not cell.is_empty()) > 3 {
     return :suspect(Unreadable { message: "A figure may be cut in two here. {use_tabs}" })
